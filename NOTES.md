@@ -1,0 +1,25 @@
+# Notes
+
+## Open questions
+1. **Is "by premium saved" a queue, or a total to make as large as possible?** It's built as a queue:
+   the largest premium is served first, and whatever doesn't fit is passed over. Each refusal then
+   has a reason that a curator can check. But one object that saves 10,000 can keep out two that
+   would have saved 8,000 each, so the bill isn't always the lowest possible.
+2. **What does a shipment limit cap?** It's taken to cap the *guaranteed* value on one shipment.
+   What's over it travels as booked, under commercial insurance. If it's meant to cap all the value
+   on board, however it's covered, then objects would have to be rebooked or refused.
+3. **Who wins when the lenders who insist don't all fit?** The larger quoted premium, and then the
+   object that's listed first. Such an object needs no quote, and without one it ranks as 0.
+
+## Rules that must always hold
+1. The guaranteed value never exceeds the ceiling on any day, including days in transit.
+2. No shipment carries more guaranteed value than its limit.
+3. Every object gets exactly one answer, which holds from the day it leaves its lender to the day
+   it's back: guaranteed, commercially insured or unplaceable.
+4. No object gets cover that its lender refuses. One whose lender refuses commercial insurance is
+   guaranteed or reported as unplaceable, and no other object is ever unplaceable.
+5. Cover goes first to lenders who insist, and then by premium saved. No object misses out while
+   there's room for it, or because of one that ranks below it.
+6. An exhibition is billed the premiums of its own commercially insured objects, and nothing else.
+7. The dates reported as binding are just those on which the ceiling is full, or has too little
+   left for an object that it turned away.
