@@ -1,0 +1,97 @@
+// Shares out the guarantee. Loans are served in turn, and each gets it if there's still room.
+import ./loans { Award, Cover, Loan, Refusal, outranks, queue }
+import ./timeline { Timeline }
+import ./units { Money }
+
+pub data Limits { ceiling: Money }
+
+pub type Allocation {
+  pub readonly limits: Limits,
+  pub readonly awards: List<Award>,  // In the order that the loans were served.
+  pub readonly covered: Timeline,
+}
+  claim every day: Int { @covered.on(day) == guaranteed_on(@awards, day) }
+
+  // The guaranteed value never exceeds the ceiling.
+  claim every day: Int { guaranteed_on(@awards, day) <= @limits.ceiling.units }
+
+  // No lender gets cover that it refuses, and only one that insists can be left without any.
+  claim every award in @awards {
+    match award.cover {
+      :guaranteed => award.loan.terms is not :commercial_only
+      :commercial(_) => award.loan.terms is not :guarantee_only
+      :unplaceable(_) => award.loan.terms is :guarantee_only
+    }
+  }
+
+// The value under guarantee on a day, in hundredths.
+pub spec fn guaranteed_on(awards: [Award], day: Int) -> Int {
+  awards.sum(award => {
+    if award.cover is :guaranteed and award.loan.stay.has(day) { award.loan.value.units } else { 0 }
+  })
+}
+
+// Whether the loan could be guaranteed on top of these awards.
+pub spec fn has_room(limits: Limits, awards: [Award], loan: Loan) -> Bool {
+  every day in loan.stay.first..=loan.stay.last {
+    guaranteed_on(awards, day) + loan.value.units <= limits.ceiling.units
+  }
+}
+
+pub fn allocate(limits: Limits, loans: [Loan]) -> Allocation {
+  spec awards = result.awards
+
+  claim identical(result.limits, limits)
+
+  // Each loan gets exactly one answer, and none is served after one that it outranks.
+  claim is_permutation(awards.map(award => award.loan), loans)
+  claim every j in 0..awards.size {
+    every i in 0..j { not outranks(awards[j].loan, awards[i].loan) }
+  }
+
+  // A loan is guaranteed just when its lender allows it, and those before it have left room.
+  claim every at, award in awards {
+    (award.cover is :guaranteed)
+      == (award.loan.terms is not :commercial_only and has_room(limits, awards[..at], award.loan))
+  }
+
+  var allocation = Allocation { limits, awards: [], covered: Timeline.new() }
+  waiting = queue(loans)
+  for at, loan in waiting {
+    invariant allocation.awards.map(award => award.loan) == waiting[..at]
+
+    allocation.serve(loan)
+  }
+
+  allocation
+}
+
+fn Allocation.serve(edit self, loan: Loan) {
+  claim identical(@limits, old @limits)
+  claim @awards.size == old @awards.size + 1 and @awards[..old @awards.size] == old @awards
+  claim @awards[old @awards.size].loan == loan
+  claim (@awards[old @awards.size].cover is :guaranteed)
+    == (loan.terms is not :commercial_only and has_room(@limits, old @awards, loan))
+
+  cover: Cover = match @refusal(loan) {
+    none => :guaranteed
+    some(refusal) if loan.terms is :guarantee_only => :unplaceable(refusal)
+    some(refusal) => :commercial(refusal)
+  }
+
+  if cover is :guaranteed { @covered.add(loan.stay, loan.value) }
+  @awards.push(Award { loan, cover })
+}
+
+fn Allocation.refusal(self, loan: Loan) -> Refusal? {
+  if loan.terms is :commercial_only { return :lender_declines }
+  @ceiling_refusal(loan)
+}
+
+fn Allocation.ceiling_refusal(self, loan: Loan) -> Refusal? {
+  periods = @covered.periods(loan.stay)
+  fullest = periods.max_by(period => period.amount) else panic("a stay has at least one day")
+  headroom = @limits.ceiling - fullest.amount
+  if loan.value <= headroom { return none }
+  :over_ceiling(day: fullest.days.first, short_by: loan.value - headroom)
+}

@@ -1,0 +1,65 @@
+import ./loans { Terms }
+import ./samples { loan }
+
+// The objects that are guaranteed under a ceiling of 100, in the order that they were served.
+fn winners(loans: [Loan]) -> List<Text> {
+  awards = allocate(Limits { ceiling: 100 }, loans).awards
+  awards.filter(award => award.cover is :guaranteed).map(award => award.loan.object)
+}
+
+fn covers(loans: [Loan]) -> List<Cover> {
+  allocate(Limits { ceiling: 100 }, loans).awards.map(award => award.cover)
+}
+
+test "the ceiling can be filled exactly, but not passed by a penny" {
+  expect covers([loan("a", 60), loan("b", 40)]) == [:guaranteed, :guaranteed]
+  expect covers([loan("a", 60), loan("b", 40.01)])
+    == [:guaranteed, :commercial(:over_ceiling(day: 0, short_by: 0.01))]
+}
+
+test "stays compete if they share even one day" {
+  expect winners([loan("a", 60), loan("b", 60, first: 9, last: 20)]) == ["a"]
+  expect winners([loan("a", 60), loan("b", 60, first: 10, last: 20)]) == ["a", "b"]
+}
+
+test "a lender who insists comes before any premium" {
+  expect winners([loan("dear", 60, 50), loan("firm", 60, 0, :guarantee_only)]) == ["firm"]
+}
+
+test "the larger premium wins, and a smaller loan can still use what's left" {
+  expect winners([loan("small", 40, 1), loan("middle", 50, 2), loan("large", 60, 3)])
+    == ["large", "small"]
+}
+
+test "of loans that tie, the ones listed first win" (terms: Terms) {
+  loans = List.filled_by(50, i => loan("{50 - i}", 50, terms: terms))
+  expect winners(loans) == if terms is :commercial_only { [] } else { ["50", "49"] }
+}
+
+test "an unplaceable loan uses none of the ceiling" {
+  expect covers([loan("huge", 101, terms: :guarantee_only), loan("b", 100)])
+    == [:unplaceable(:over_ceiling(day: 0, short_by: 1)), :guaranteed]
+}
+
+test "a lender who declines the guarantee doesn't get it" {
+  expect covers([loan("a", 1, terms: :commercial_only)]) == [:commercial(:lender_declines)]
+}
+
+test "a refusal names the first of the stay's fullest days" {
+  loans = [
+    loan("a", 60, first: 1, last: 2),
+    loan("b", 70, first: 4, last: 5),
+    loan("c", 70, first: 7, last: 8),
+    loan("d", 50),
+  ]
+  expect covers(loans)[3] == :commercial(:over_ceiling(day: 4, short_by: 20))
+}
+
+test "the largest amounts don't overflow" {
+  most = Money.units(Int.max_value())
+  awards = allocate(Limits { ceiling: most }, [loan("a", most, most), loan("b", most, most)]).awards
+  expect awards[0].cover == :guaranteed
+  expect awards[1].cover == :commercial(:over_ceiling(day: 0, short_by: most))
+}
+
+expect winners([]) == []

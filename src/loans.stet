@@ -1,0 +1,40 @@
+// A loan, the answers that it can get, and the order in which loans get them.
+import ./units { Day, Days, Money }
+
+// The cover that a lender will accept.
+pub type Terms = guarantee_only | either | commercial_only
+
+pub data Loan {
+  object: Text,
+  exhibition: Text,
+  value: Money,
+  premium: Money,  // The cost of insuring the whole stay commercially, which the guarantee saves.
+  terms: Terms,
+  stay: Days,  // From the day that it leaves its lender to the day that it's back.
+}
+
+// Why a loan isn't guaranteed. Days and shortfalls are as they stood when its turn came.
+pub type Refusal =
+  | lender_declines
+  | over_ceiling(day: Day, short_by: Money)  // The fullest day of its stay.
+
+// One of these holds for a loan's whole stay.
+pub type Cover = guaranteed | commercial(Refusal) | unplaceable(Refusal)
+
+pub data Award { loan: Loan, cover: Cover }
+
+// Whether `a` is served before `b`.
+pub spec fn outranks(a: Loan, b: Loan) -> Bool {
+  (a.terms is :guarantee_only and b.terms is not :guarantee_only)
+    or ((a.terms is :guarantee_only) == (b.terms is :guarantee_only) and a.premium > b.premium)
+}
+
+// Returns the loans in the order that they're served. Loans that tie stay as they were listed.
+pub fn queue(loans: [Loan]) -> List<Loan> {
+  claim is_permutation(result, loans)
+  claim every j in 0..result.size {
+    every i in 0..j { not outranks(result[j], result[i]) }
+  }
+
+  loans.sorted_by(loan => (loan.terms is not :guarantee_only, -loan.premium.units))
+}

@@ -1,0 +1,14 @@
+// Helpers that the tests of several modules share.
+import ./loans { Loan, Terms }
+import ./units { Day, Days, Money }
+
+pub fn loan(
+  object: Str,
+  value: Money,
+  premium: Money = 1,
+  terms: Terms = :either,
+  first: Day = 0,
+  last: Day = 9,
+) -> Loan {
+  Loan { object, exhibition: "show", value, premium, terms, stay: Days { first, last } }
+}
