@@ -3,17 +3,31 @@ import ./loans { Award, Cover, Loan, Refusal, outranks, queue }
 import ./timeline { Timeline }
 import ./units { Money }
 
-pub data Limits { ceiling: Money }
+pub data Limits {
+  ceiling: Money,
+  shipments: Map<Text, Money> = Map(),  // A shipment that isn't listed has no limit.
+}
 
 pub type Allocation {
   pub readonly limits: Limits,
   pub readonly awards: List<Award>,  // In the order that the loans were served.
   pub readonly covered: Timeline,
+  room: Map<Text, Money>,  // What's left of each shipment's limit.
 }
   claim every day: Int { @covered.on(day) == guaranteed_on(@awards, day) }
+  claim every shipment: Text { @room.has(shipment) == @limits.shipments.has(shipment) }
+  claim every shipment, limit in @limits.shipments {
+    @room.get(shipment) is some(left)
+      and left.units == limit.units - guaranteed_aboard(@awards, shipment)
+  }
 
   // The guaranteed value never exceeds the ceiling.
   claim every day: Int { guaranteed_on(@awards, day) <= @limits.ceiling.units }
+
+  // No shipment carries more guaranteed value than its limit.
+  claim every shipment, limit in @limits.shipments {
+    guaranteed_aboard(@awards, shipment) <= limit.units
+  }
 
   // No lender gets cover that it refuses, and only one that insists can be left without any.
   claim every award in @awards {
@@ -31,8 +45,31 @@ pub spec fn guaranteed_on(awards: [Award], day: Int) -> Int {
   })
 }
 
+// The value under guarantee on a shipment, in hundredths.
+pub spec fn guaranteed_aboard(awards: [Award], shipment: Str) -> Int {
+  awards.sum(award => {
+    if award.cover is :guaranteed and award.loan.travels_on(shipment) {
+      award.loan.value.units
+    } else {
+      0
+    }
+  })
+}
+
 // Whether the loan could be guaranteed on top of these awards.
 pub spec fn has_room(limits: Limits, awards: [Award], loan: Loan) -> Bool {
+  fits_shipments(limits, awards, loan) and fits_ceiling(limits, awards, loan)
+}
+
+pub spec fn fits_shipments(limits: Limits, awards: [Award], loan: Loan) -> Bool {
+  every shipment, limit in limits.shipments {
+    if loan.travels_on(shipment) {
+      guaranteed_aboard(awards, shipment) + loan.value.units <= limit.units
+    }
+  }
+}
+
+pub spec fn fits_ceiling(limits: Limits, awards: [Award], loan: Loan) -> Bool {
   every day in loan.stay.first..=loan.stay.last {
     guaranteed_on(awards, day) + loan.value.units <= limits.ceiling.units
   }
@@ -55,7 +92,13 @@ pub fn allocate(limits: Limits, loans: [Loan]) -> Allocation {
       == (award.loan.terms is not :commercial_only and has_room(limits, awards[..at], award.loan))
   }
 
-  var allocation = Allocation { limits, awards: [], covered: Timeline.new() }
+  var allocation = Allocation {
+    limits,
+    awards: [],
+    covered: Timeline.new(),
+    room: limits.shipments,
+  }
+
   waiting = queue(loans)
   for at, loan in waiting {
     invariant allocation.awards.map(award => award.loan) == waiting[..at]
@@ -79,13 +122,27 @@ fn Allocation.serve(edit self, loan: Loan) {
     some(refusal) => :commercial(refusal)
   }
 
-  if cover is :guaranteed { @covered.add(loan.stay, loan.value) }
+  if cover is :guaranteed {
+    @covered.add(loan.stay, loan.value)
+    if edit @room.get(loan.inbound) is some(left) { left -= loan.value }
+    if edit @room.get(loan.outbound) is some(left) { left -= loan.value }
+  }
+
   @awards.push(Award { loan, cover })
 }
 
+// The ceiling is tried last, so that it isn't blamed where raising it wouldn't help.
 fn Allocation.refusal(self, loan: Loan) -> Refusal? {
   if loan.terms is :commercial_only { return :lender_declines }
-  @ceiling_refusal(loan)
+  @shipment_refusal(loan.inbound, loan.value)
+    else @shipment_refusal(loan.outbound, loan.value)
+    else @ceiling_refusal(loan)
+}
+
+fn Allocation.shipment_refusal(self, shipment: Str, value: Money) -> Refusal? {
+  left = try @room.get(shipment)
+  if value <= left { return none }
+  :over_shipment_limit(shipment: shipment, short_by: value - left)
 }
 
 fn Allocation.ceiling_refusal(self, loan: Loan) -> Refusal? {

@@ -55,6 +55,37 @@ test "a refusal names the first of the stay's fullest days" {
   expect covers(loans)[3] == :commercial(:over_ceiling(day: 4, short_by: 20))
 }
 
+// The covers under a ceiling of 100, where the van may carry 50.
+fn covers_with_van(loans: [Loan]) -> List<Cover> {
+  limits = Limits { ceiling: 100, shipments: Map.of_pairs([("van", 50)]) }
+  allocate(limits, loans).awards.map(award => award.cover)
+}
+
+test "a shipment's limit counts what it brings and what it takes home" {
+  loans = [
+    loan("a", 30, inbound: "van"),
+    loan("b", 20.01, outbound: "van"),
+    loan("c", 20, outbound: "van"),
+    loan("d", 1, inbound: "van"),
+  ]
+  expect covers_with_van(loans) == [
+    :guaranteed,
+    :commercial(:over_shipment_limit(shipment: "van", short_by: 0.01)),
+    :guaranteed,
+    :commercial(:over_shipment_limit(shipment: "van", short_by: 1)),
+  ]
+}
+
+test "a loan that the ceiling turns away uses none of its shipment's limit" {
+  loans = [loan("a", 80), loan("b", 50, inbound: "van"), loan("c", 20, inbound: "van")]
+  expect covers_with_van(loans)[2] == :guaranteed
+}
+
+test "a loan that's over both limits is put down to its shipment" {
+  expect covers_with_van([loan("a", 120, terms: :guarantee_only, inbound: "van")])
+    == [:unplaceable(:over_shipment_limit(shipment: "van", short_by: 70))]
+}
+
 test "the largest amounts don't overflow" {
   most = Money.units(Int.max_value())
   awards = allocate(Limits { ceiling: most }, [loan("a", most, most), loan("b", most, most)]).awards

@@ -10,12 +10,19 @@ pub data Loan {
   value: Money,
   premium: Money,  // The cost of insuring the whole stay commercially, which the guarantee saves.
   terms: Terms,
-  stay: Days,  // From the day that it leaves its lender to the day that it's back.
+  stay: Days,     // From the day that it leaves its lender to the day that it's back.
+  inbound: Text,  // The shipments that bring it and take it home.
+  outbound: Text,
+} where inbound != outbound
+
+pub fn Loan.travels_on(self, shipment: Str) -> Bool {
+  @inbound == shipment or @outbound == shipment
 }
 
 // Why a loan isn't guaranteed. Days and shortfalls are as they stood when its turn came.
 pub type Refusal =
   | lender_declines
+  | over_shipment_limit(shipment: Text, short_by: Money)
   | over_ceiling(day: Day, short_by: Money)  // The fullest day of its stay.
 
 // One of these holds for a loan's whole stay.

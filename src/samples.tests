@@ -9,6 +9,17 @@ pub fn loan(
   terms: Terms = :either,
   first: Day = 0,
   last: Day = 9,
+  inbound: Str = "in",
+  outbound: Str = "out",
 ) -> Loan {
-  Loan { object, exhibition: "show", value, premium, terms, stay: Days { first, last } }
+  Loan {
+    object,
+    exhibition: "show",
+    value,
+    premium,
+    terms,
+    stay: Days { first, last },
+    inbound,
+    outbound,
+  }
 }
