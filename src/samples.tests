@@ -1,4 +1,5 @@
 // Helpers that the tests of several modules share.
+import time { Date }
 import ./loans { Loan, Terms }
 import ./units { Day, Days, Money }
 
@@ -23,3 +24,5 @@ pub fn loan(
     outbound,
   }
 }
+
+pub fn date(text: Str) -> Date { Date.parse(text) else panic("{text} isn't a date") }

@@ -1,0 +1,164 @@
+// What the museum plans to borrow, and the checks that turn it into loans and limits.
+import json { Json }
+import time { Date }
+import ./allocation { Limits }
+import ./loans { Loan, Terms }
+import ./units { Days, Money }
+
+pub data Programme is Json {
+  ceiling: Money,
+  exhibitions: List<Exhibition>,
+  shipments: List<Shipment>,
+  objects: List<Object>,
+}
+
+pub data Exhibition { id: Text, opens: Date, closes: Date }
+  where opens <= closes, "closes before it opens"
+
+pub data Shipment {
+  id: Text,
+  departs: Date,
+  arrives: Date,
+  limit: Money? = none,  // The most guaranteed value that it may carry.
+} where departs <= arrives, "arrives before it departs"
+
+pub data Object {
+  id: Text,
+  exhibition: Text,
+  value: Money,
+  terms: Terms,
+  premium: Money? = none,  // Only a lender who insists on the guarantee needs no quote.
+  inbound: Text,
+  outbound: Text,
+  display: Display? = none,  // For an object that's shown for only part of its exhibition.
+}
+
+pub data Display { from: Date, to: Date } where from <= to, "ends before it begins"
+
+pub type Problem =
+  | repeated_id(id: Text)
+  | bad_object(id: Text, mistake: Mistake)
+  | premiums_too_large
+
+pub table Mistake    | message: Str {
+  unknown_exhibition | "its exhibition isn't listed"
+  unknown_inbound    | "its inbound shipment isn't listed"
+  unknown_outbound   | "its outbound shipment isn't listed"
+  same_shipment      | "it arrives and leaves on the same shipment"
+  no_premium         | "it needs a premium, since its lender accepts commercial insurance"
+  shown_while_closed | "it's on display while its exhibition is closed"
+  arrives_late       | "it arrives after it goes on display"
+  leaves_early       | "it leaves before its display ends"
+}
+
+Problem is Shown {
+  fn text(self) -> Text {
+    match self {
+      :repeated_id(id) => "the id {json.quote(id)} is used twice in one list"
+      :bad_object(id, mistake) => "object {json.quote(id)}: {mistake.message}"
+      :premiums_too_large => "the premiums add up to more than {Money.units(Int.max_value())}"
+    }
+  }
+}
+
+// Whether the loan has the object's details, and lasts for both of its journeys.
+pub spec fn Programme.is_loan_of(self, loan: Loan, object: Object) -> Bool {
+  loan.object == object.id
+    and loan.exhibition == object.exhibition
+    and loan.value == object.value
+    and loan.terms == object.terms
+    and loan.premium == (object.premium else 0)
+    and loan.inbound == object.inbound
+    and loan.outbound == object.outbound
+    and every shipment in @shipments {
+      (shipment.id != object.inbound or loan.stay.first == shipment.departs.day_number())
+        and (shipment.id != object.outbound or loan.stay.last == shipment.arrives.day_number())
+    }
+}
+
+// Returns a loan for each object, or fails with the first Problem.
+pub fn Programme.loans(self) -> List<Loan> {
+  claim if succeeds {
+    result.size == @objects.size and every at, loan in result { @is_loan_of(loan, @objects[at]) }
+  }
+
+  exhibitions = by_id(@exhibitions, exhibition => exhibition.id)
+  shipments = by_id(@shipments, shipment => shipment.id)
+  _ = by_id(@objects, object => object.id)
+
+  var loans = List<Loan>(), premiums: Money = 0
+  for at, object in @objects {
+    invariant loans.size == at and every i, done in loans { @is_loan_of(done, @objects[i]) }
+
+    loan = object.loan(exhibitions, shipments) catch mistake {
+      fail Problem.bad_object(object.id, mistake)
+    }
+
+    // Every bill is a part of this total, so none can overflow.
+    premiums = premiums.checked_add(loan.premium) else fail Problem.premiums_too_large
+    loans.push(loan)
+  }
+
+  loans
+}
+
+pub fn Programme.limits(self) -> Limits {
+  claim if succeeds { result.ceiling == @ceiling }
+  claim if succeeds {
+    every shipment in @shipments { result.shipments.get(shipment.id) == shipment.limit }
+  }
+
+  var limits = Limits { ceiling: @ceiling }
+  shipments = by_id(@shipments, shipment => shipment.id)
+  for id, shipment in shipments {
+    invariant every key, listed in shipments {
+      limits.shipments.get(key) == if _rest.has(key) { none } else { listed.limit }
+    }
+
+    if shipment.limit is some(limit) { limits.shipments[id] = limit }
+  }
+
+  limits
+}
+
+fn by_id<T: Copy + Owned>(items: [T], id_of: fn(T) -> Text) -> Map<Text, T> {
+  claim if succeeds {
+    every item in items { identical(result.get(id_of(item)), some(item)) }
+  }
+
+  var found = Map<Text, T>()
+  for item in items {
+    id = id_of(item)
+    if found.has(id) { fail Problem.repeated_id(id) }
+    found[id] = item
+  }
+
+  found
+}
+
+fn Object.loan(self, exhibitions: Map<Text, Exhibition>, shipments: Map<Text, Shipment>) -> Loan {
+  exhibition = exhibitions.get(@exhibition) else fail Mistake.unknown_exhibition
+  inbound = shipments.get(@inbound) else fail Mistake.unknown_inbound
+  outbound = shipments.get(@outbound) else fail Mistake.unknown_outbound
+  if @inbound == @outbound { fail Mistake.same_shipment }
+  if @premium is none and @terms is not :guarantee_only { fail Mistake.no_premium }
+
+  display = @display else Display { from: exhibition.opens, to: exhibition.closes }
+  if display.from < exhibition.opens or display.to > exhibition.closes {
+    fail Mistake.shown_while_closed
+  }
+
+  if inbound.arrives > display.from { fail Mistake.arrives_late }
+  if outbound.departs < display.to { fail Mistake.leaves_early }
+
+  Loan {
+    object: @id,
+    exhibition: @exhibition,
+    value: @value,
+    premium: @premium else 0,
+    terms: @terms,
+    stay: Days { first: inbound.departs.day_number(), last: outbound.arrives.day_number() },
+    inbound: @inbound,
+    outbound: @outbound,
+  }
+}
