@@ -1,0 +1,39 @@
+// What each exhibition pays for commercial insurance.
+import ./loans { Award }
+import ./units { Money }
+
+pub data Bill {
+  exhibition: Text,
+  due: Money = 0,    // The premiums of its commercially insured objects.
+  saved: Money = 0,  // The premiums of its guaranteed objects.
+}
+
+// Whether the bill has the right totals for its exhibition.
+pub spec fn Bill.adds_up(self, awards: [Award]) -> Bool {
+  @due.units == awards.sum(award => if award.cover is :commercial(_) { @share(award) } else { 0 })
+    and @saved.units
+      == awards.sum(award => if award.cover is :guaranteed { @share(award) } else { 0 })
+}
+
+spec fn Bill.share(self, award: Award) -> Int {
+  if award.loan.exhibition == @exhibition { award.loan.premium.units } else { 0 }
+}
+
+// Returns a bill for each of the exhibitions, in order. The premiums' total has to fit in a Money.
+pub fn bills_for(exhibitions: [Text], awards: [Award]) -> List<Bill> {
+  claim result.map(bill => bill.exhibition) == exhibitions
+  claim every bill in result { bill.adds_up(awards) }
+
+  var bills = Map<Text, Bill>()
+  for award in awards {
+    exhibition = award.loan.exhibition
+    edit bill = bills.get_or_insert(exhibition, Bill { exhibition })
+    match award.cover {
+      :guaranteed => bill.saved += award.loan.premium
+      :commercial(_) => bill.due += award.loan.premium
+      :unplaceable(_) => {}
+    }
+  }
+
+  exhibitions.map(exhibition => bills.get(exhibition) else Bill { exhibition })
+}
