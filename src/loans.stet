@@ -30,6 +30,11 @@ pub type Cover = guaranteed | commercial(Refusal) | unplaceable(Refusal)
 
 pub data Award { loan: Loan, cover: Cover }
 
+// Whether it's the ceiling that kept this loan from being guaranteed.
+pub fn Award.is_turned_away(self) -> Bool {
+  @cover is :commercial(:over_ceiling(_, _)) | :unplaceable(:over_ceiling(_, _))
+}
+
 // Whether `a` is served before `b`.
 pub spec fn outranks(a: Loan, b: Loan) -> Bool {
   (a.terms is :guarantee_only and b.terms is not :guarantee_only)

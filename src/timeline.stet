@@ -42,6 +42,18 @@ pub fn Timeline.add(edit self, days: Days, amount: Money) {
   for at in start..end { @steps[at].amount += amount }
 }
 
+// Raises each of the days to the amount, if it's lower.
+pub fn Timeline.raise(edit self, days: Days, amount: Money) {
+  claim every day: Int {
+    @on(day)
+      == if days.has(day) { max((old self).on(day), amount.units) } else { (old self).on(day) }
+  }
+
+  start = @split_at(days.first)
+  end = @split_at(days.last + 1)
+  for at in start..end { @steps[at].amount = max(@steps[at].amount, amount) }
+}
+
 // Divides the days into periods, in order. Two that are next to each other may have the same
 // amount.
 pub fn Timeline.periods(self, days: Days) -> List<Period> {

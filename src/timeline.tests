@@ -1,7 +1,10 @@
-type NearDay = Int where 0 <= it <= 11
-data Addition { one_end: NearDay, other_end: NearDay, amount: u8 }
+import ./units { calendar }
 
-fn Addition.days(self) -> Days {
+type NearDay = Int where 0 <= it <= 11
+type Operation = add | raise
+data Change { operation: Operation, one_end: NearDay, other_end: NearDay, amount: u8 }
+
+fn Change.days(self) -> Days {
   Days { first: min(@one_end, @other_end), last: max(@one_end, @other_end) }
 }
 
@@ -14,12 +17,21 @@ fn amounts_by_day(timeline: Timeline, days: Days) -> List<Money> {
   amounts
 }
 
-test "a timeline agrees with a list that has an amount for each day" (additions: List<Addition>) {
+test "a timeline agrees with a list that has an amount for each day" (changes: List<Change>) {
   var timeline = Timeline.new(), model = List<Money>.filled(12, 0)
-  for addition in additions {
-    days = addition.days()
-    timeline.add(days, Money(addition.amount))
-    for day in days.first..=days.last { model[day] += Money(addition.amount) }
+  for change in changes {
+    days = change.days()
+    amount = Money(change.amount)
+    match change.operation {
+      :add => {
+        timeline.add(days, amount)
+        for day in days.first..=days.last { model[day] += amount }
+      }
+      :raise => {
+        timeline.raise(days, amount)
+        for day in days.first..=days.last { model[day] = max(model[day], amount) }
+      }
+    }
 
     expect amounts_by_day(timeline, days) == model[days.first..days.last + 1]
     expect amounts_by_day(timeline, Days { first: 0, last: 11 }) == model
@@ -27,8 +39,7 @@ test "a timeline agrees with a list that has an amount for each day" (additions:
 }
 
 test "an amount can last from the calendar's first day to its last" {
-  days = Days { first: -719_528, last: 2_932_896 }
   var timeline = Timeline.new()
-  timeline.add(days, 5)
-  expect timeline.periods(days) == [Period { days, amount: 5 }]
+  timeline.add(calendar, 5)
+  expect timeline.periods(calendar) == [Period { days: calendar, amount: 5 }]
 }

@@ -11,4 +11,7 @@ pub type Day = time.DayNumber
 // A run of days that includes both of its ends.
 pub data Days { first: Day, last: Day } where first <= last
 
+// Every day that a date can name.
+pub const calendar = Days { first: -719_528, last: 2_932_896 }
+
 pub fn Days.has(self, day: Int) -> Bool { @first <= day <= @last }
