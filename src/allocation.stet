@@ -29,14 +29,7 @@ pub type Allocation {
     guaranteed_aboard(@awards, shipment) <= limit.units
   }
 
-  // No lender gets cover that it refuses, and only one that insists can be left without any.
-  claim every award in @awards {
-    match award.cover {
-      :guaranteed => award.loan.terms is not :commercial_only
-      :commercial(_) => award.loan.terms is not :guarantee_only
-      :unplaceable(_) => award.loan.terms is :guarantee_only
-    }
-  }
+  claim every award in @awards { award.suits_lender() }
 
 // The value under guarantee on a day, in hundredths.
 pub spec fn guaranteed_on(awards: [Award], day: Int) -> Int {

@@ -30,6 +30,15 @@ pub type Cover = guaranteed | commercial(Refusal) | unplaceable(Refusal)
 
 pub data Award { loan: Loan, cover: Cover }
 
+// No lender gets cover that it refuses, and only one that insists can be left without any.
+pub spec fn Award.suits_lender(self) -> Bool {
+  match @cover {
+    :guaranteed => @loan.terms is not :commercial_only
+    :commercial(_) => @loan.terms is not :guarantee_only
+    :unplaceable(_) => @loan.terms is :guarantee_only
+  }
+}
+
 // Whether it's the ceiling that kept this loan from being guaranteed.
 pub fn Award.is_turned_away(self) -> Bool {
   @cover is :commercial(:over_ceiling(_, _)) | :unplaceable(:over_ceiling(_, _))

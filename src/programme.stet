@@ -82,6 +82,12 @@ pub fn Programme.loans(self) -> List<Loan> {
     result.size == @objects.size and every at, loan in result { @is_loan_of(loan, @objects[at]) }
   }
 
+  claim if succeeds {
+    every j in 0..@objects.size {
+      every i in 0..j { @objects[i].id != @objects[j].id }
+    }
+  }
+
   exhibitions = by_id(@exhibitions, exhibition => exhibition.id)
   shipments = by_id(@shipments, shipment => shipment.id)
   _ = by_id(@objects, object => object.id)
@@ -124,6 +130,12 @@ pub fn Programme.limits(self) -> Limits {
 fn by_id<T: Copy + Owned>(items: [T], id_of: fn(T) -> Text) -> Map<Text, T> {
   claim if succeeds {
     every item in items { identical(result.get(id_of(item)), some(item)) }
+  }
+
+  claim if succeeds {
+    every j in 0..items.size {
+      every i in 0..j { id_of(items[i]) != id_of(items[j]) }
+    }
   }
 
   var found = Map<Text, T>()

@@ -1,0 +1,62 @@
+// The library's entry point: shares a ceiling of government cover among a museum's loans.
+import ./allocation { allocate, guaranteed_aboard, guaranteed_on }
+import ./bills { Bill, bills_for }
+import ./binding { binding_days, binds_on }
+import ./loans { Award }
+import ./programme { Programme }
+import ./units { Days, calendar }
+
+pub data Plan {
+  awards: List<Award>,  // One for each object, in the order that they were served.
+  bills: List<Bill>,    // One for each exhibition, in the programme's order.
+  binding: List<Days>,  // When the ceiling binds, earliest first.
+}
+
+// Decides every object's cover. Fails with a Problem if the programme doesn't make sense.
+pub fn plan(programme: Programme) -> Plan {
+  // Neither the ceiling nor a shipment's limit is ever passed.
+  claim if succeeds {
+    every day: Int { guaranteed_on(result.awards, day) <= programme.ceiling.units }
+  }
+
+  claim if succeeds {
+    every shipment in programme.shipments {
+      if shipment.limit is some(limit) {
+        guaranteed_aboard(result.awards, shipment.id) <= limit.units
+      }
+    }
+  }
+
+  // Each object has exactly one answer, which covers both of its journeys, and there are no others.
+  claim if succeeds { result.awards.size == programme.objects.size }
+  claim if succeeds {
+    every object in programme.objects {
+      result.awards.count(award => programme.is_loan_of(award.loan, object)) == 1
+    }
+  }
+
+  // No lender gets cover that it refuses.
+  claim if succeeds {
+    every award in result.awards { award.suits_lender() }
+  }
+
+  claim if succeeds {
+    result.bills.map(bill => bill.exhibition)
+        == programme.exhibitions.map(exhibition => exhibition.id)
+      and every bill in result.bills { bill.adds_up(result.awards) }
+  }
+
+  claim if succeeds {
+    every day in calendar.first..=calendar.last {
+      result.binding.any(run => run.has(day)) == binds_on(programme.ceiling, result.awards, day)
+    }
+  }
+
+  loans = programme.loans()
+  allocation = allocate(programme.limits(), loans)
+  Plan {
+    awards: allocation.awards,
+    bills: bills_for(programme.exhibitions.map(exhibition => exhibition.id), allocation.awards),
+    binding: binding_days(allocation),
+  }
+}
