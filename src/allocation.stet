@@ -68,22 +68,41 @@ pub spec fn fits_ceiling(limits: Limits, awards: [Award], loan: Loan) -> Bool {
   }
 }
 
-pub fn allocate(limits: Limits, loans: [Loan]) -> Allocation {
-  spec awards = result.awards
+// No loan is served after one that it outranks, and each is guaranteed just when its lender allows
+// it and those before it have left room.
+pub spec fn is_served_in_turn(limits: Limits, awards: [Award]) -> Bool {
+  every at, award in awards {
+    (every i in 0..at { not outranks(award.loan, awards[i].loan) })
+      and (award.cover is :guaranteed)
+        == (award.loan.terms is not :commercial_only and has_room(limits, awards[..at], award.loan))
+  }
+}
 
+// The museum never pays for a loan, or loses one, that would still fit when all have been served.
+pub spec fn wastes_no_cover(limits: Limits, awards: [Award]) -> Bool {
+  every award in awards {
+    award.cover is :guaranteed
+      or award.loan.terms is :commercial_only
+      or not has_room(limits, awards, award.loan)
+  }
+}
+
+// No loan is lost for the sake of one that could have been insured commercially.
+pub spec fn loses_no_loan_to_savings(limits: Limits, awards: [Award]) -> Bool {
+  insisting = awards.filter(award => award.loan.terms is :guarantee_only)
+  every award in awards {
+    award.cover is not :unplaceable(_) or not has_room(limits, insisting, award.loan)
+  }
+}
+
+pub fn allocate(limits: Limits, loans: [Loan]) -> Allocation {
   claim identical(result.limits, limits)
 
-  // Each loan gets exactly one answer, and none is served after one that it outranks.
-  claim is_permutation(awards.map(award => award.loan), loans)
-  claim every j in 0..awards.size {
-    every i in 0..j { not outranks(awards[j].loan, awards[i].loan) }
-  }
-
-  // A loan is guaranteed just when its lender allows it, and those before it have left room.
-  claim every at, award in awards {
-    (award.cover is :guaranteed)
-      == (award.loan.terms is not :commercial_only and has_room(limits, awards[..at], award.loan))
-  }
+  // Each loan gets exactly one answer.
+  claim is_permutation(result.awards.map(award => award.loan), loans)
+  claim is_served_in_turn(limits, result.awards)
+  claim wastes_no_cover(limits, result.awards)
+  claim loses_no_loan_to_savings(limits, result.awards)
 
   var allocation = Allocation {
     limits,
@@ -99,7 +118,30 @@ pub fn allocate(limits: Limits, loans: [Loan]) -> Allocation {
     allocation.serve(loan)
   }
 
+  proof insisting_first_loses_no_loan(limits, allocation.awards)
   allocation
+}
+
+// An unplaceable loan found no room when only lenders who insist had been served.
+proof fn insisting_first_loses_no_loan(limits: Limits, awards: [Award]) {
+  require is_served_in_turn(limits, awards), every award in awards { award.suits_lender() }
+  claim loses_no_loan_to_savings(limits, awards)
+
+  insisting = awards.filter(award => award.loan.terms is :guarantee_only)
+  prove every at in 0..awards.size {
+    if awards[at].cover is :unplaceable(_) { not has_room(limits, insisting, awards[at].loan) }
+  } by {
+    if awards[at].cover is :unplaceable(_) {
+      later = awards[at..].filter(award => award.loan.terms is :guarantee_only)
+      prove awards[..at].filter(award => award.loan.terms is :guarantee_only) == awards[..at]
+      prove insisting == awards[..at] + later
+      room_only_shrinks(limits, awards[..at], later, awards[at].loan)
+    }
+  }
+}
+
+proof fn room_only_shrinks(limits: Limits, earlier: [Award], later: [Award], loan: Loan) {
+  claim has_room(limits, earlier, loan) or not has_room(limits, earlier + later, loan)
 }
 
 fn Allocation.serve(edit self, loan: Loan) {

@@ -1,5 +1,8 @@
 // The library's entry point: shares a ceiling of government cover among a museum's loans.
-import ./allocation { allocate, guaranteed_aboard, guaranteed_on }
+import ./allocation {
+  allocate, guaranteed_aboard, guaranteed_on, is_served_in_turn, loses_no_loan_to_savings,
+  wastes_no_cover,
+}
 import ./bills { Bill, bills_for }
 import ./binding { binding_days, binds_on }
 import ./loans { Award }
@@ -38,6 +41,13 @@ pub fn plan(programme: Programme) -> Plan {
   // No lender gets cover that it refuses.
   claim if succeeds {
     every award in result.awards { award.suits_lender() }
+  }
+
+  // Cover goes by rank, and nobody misses out needlessly.
+  claim if succeeds {
+    is_served_in_turn(programme.limits(), result.awards)
+      and wastes_no_cover(programme.limits(), result.awards)
+      and loses_no_loan_to_savings(programme.limits(), result.awards)
   }
 
   claim if succeeds {
