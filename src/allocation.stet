@@ -78,6 +78,19 @@ pub spec fn is_served_in_turn(limits: Limits, awards: [Award]) -> Bool {
   }
 }
 
+// The ceiling is blamed for just those loans that nothing else would have stopped.
+pub spec fn blames_ceiling_fairly(limits: Limits, awards: [Award]) -> Bool {
+  every at, award in awards {
+    award.is_turned_away() == only_ceiling_stops(limits, awards[..at], award.loan)
+  }
+}
+
+spec fn only_ceiling_stops(limits: Limits, awards: [Award], loan: Loan) -> Bool {
+  loan.terms is not :commercial_only
+    and fits_shipments(limits, awards, loan)
+    and not fits_ceiling(limits, awards, loan)
+}
+
 // The museum never pays for a loan, or loses one, that would still fit when all have been served.
 pub spec fn wastes_no_cover(limits: Limits, awards: [Award]) -> Bool {
   every award in awards {
@@ -101,6 +114,7 @@ pub fn allocate(limits: Limits, loans: [Loan]) -> Allocation {
   // Each loan gets exactly one answer.
   claim is_permutation(result.awards.map(award => award.loan), loans)
   claim is_served_in_turn(limits, result.awards)
+  claim blames_ceiling_fairly(limits, result.awards)
   claim wastes_no_cover(limits, result.awards)
   claim loses_no_loan_to_savings(limits, result.awards)
 
@@ -150,6 +164,7 @@ fn Allocation.serve(edit self, loan: Loan) {
   claim @awards[old @awards.size].loan == loan
   claim (@awards[old @awards.size].cover is :guaranteed)
     == (loan.terms is not :commercial_only and has_room(@limits, old @awards, loan))
+  claim @awards[old @awards.size].is_turned_away() == only_ceiling_stops(@limits, old @awards, loan)
 
   cover: Cover = match @refusal(loan) {
     none => :guaranteed

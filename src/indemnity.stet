@@ -1,7 +1,7 @@
 // The library's entry point: shares a ceiling of government cover among a museum's loans.
 import ./allocation {
-  allocate, guaranteed_aboard, guaranteed_on, is_served_in_turn, loses_no_loan_to_savings,
-  wastes_no_cover,
+  allocate, blames_ceiling_fairly, guaranteed_aboard, guaranteed_on, is_served_in_turn,
+  loses_no_loan_to_savings, wastes_no_cover,
 }
 import ./bills { Bill, bills_for }
 import ./binding { binding_days, binds_on }
@@ -50,12 +50,15 @@ pub fn plan(programme: Programme) -> Plan {
       and loses_no_loan_to_savings(programme.limits(), result.awards)
   }
 
+  // Each exhibition has one bill, for its own objects.
   claim if succeeds {
     result.bills.map(bill => bill.exhibition)
         == programme.exhibitions.map(exhibition => exhibition.id)
       and every bill in result.bills { bill.adds_up(result.awards) }
   }
 
+  // The binding dates are exact, and rest on the right refusals.
+  claim if succeeds { blames_ceiling_fairly(programme.limits(), result.awards) }
   claim if succeeds {
     every day in calendar.first..=calendar.last {
       result.binding.any(run => run.has(day)) == binds_on(programme.ceiling, result.awards, day)
