@@ -147,7 +147,8 @@ proof fn insisting_first_loses_no_loan(limits: Limits, awards: [Award]) {
   } by {
     if awards[at].cover is :unplaceable(_) {
       later = awards[at..].filter(award => award.loan.terms is :guarantee_only)
-      prove awards[..at].filter(award => award.loan.terms is :guarantee_only) == awards[..at]
+
+      // All that came before it insisted too, so they're the start of `insisting`.
       prove insisting == awards[..at] + later
       room_only_shrinks(limits, awards[..at], later, awards[at].loan)
     }

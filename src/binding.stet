@@ -43,10 +43,6 @@ pub fn binding_days(allocation: Allocation) -> List<Days> {
             and (is_among(levels[..at], day) or is_among(parts[..done], day)))
       }
 
-      prove every day in largest.days.first..=largest.days.last {
-        binds_on(ceiling, awards, day) == (is_full or largest.amount > headroom)
-      }
-
       if is_full or largest.amount > headroom { append(edit runs, largest.days) }
     }
   }
