@@ -1,7 +1,7 @@
 # Notes
 
 ## Open questions
-1. **Is "by premium saved" a queue, or a total to make as large as possible?** It's built as a queue:
+1. **Is "by premium saved" a queue, or a total to maximise?** It's built as a queue:
    the largest premium is served first, and whatever doesn't fit is passed over. Each refusal then
    has a reason that a curator can check. But one object that saves 10,000 can keep out two that
    would have saved 8,000 each, so the bill isn't always the lowest possible.
@@ -23,3 +23,20 @@
 6. An exhibition is billed the premiums of its own commercially insured objects, and nothing else.
 7. The dates reported as binding are just those on which the ceiling is full, or has too little
    left for an object that it turned away.
+
+## Other rules
+- A programme with a mistake is refused whole, and only its first mistake is reported.
+- Ids are compared exactly, and are unique within each list. A work that comes back for a second
+  visit needs a second id. One that stays on for a second exhibition has to be entered under one
+  exhibition whose dates span both, or it's counted twice where its two stays overlap.
+- An object may arrive on the day its display begins, and leave on the day it ends.
+- One shipment may bring some objects and take others home, and its limit counts both. An object
+  can't use the same shipment both ways.
+- An object that's over both a shipment's limit and the ceiling is put down to the shipment, inbound
+  first, and doesn't make the ceiling bind.
+- A refusal by the ceiling names the first of the stay's fullest days, and the shortfall, as they
+  stood at that object's turn. Binding dates go by the finished plan.
+- A ceiling of 0 binds only on days when it turns something away.
+- A missing premium is shown as 0.00. A premium that's given for an object whose lender insists
+  counts as saved if the object is guaranteed.
+- An amount, and the total of all premiums, can be at most 92,233,720,368,547,758.07.
