@@ -5,8 +5,9 @@ import ./allocation {
 }
 import ./bills { Bill, bills_for }
 import ./binding { binding_days, binds_on }
-import ./loans { Award }
+import ./loans { Award, Loan }
 import ./programme { Programme }
+import ./soundness { has_problem, is_sound }
 import ./units { Days, calendar }
 
 pub data Plan {
@@ -17,6 +18,10 @@ pub data Plan {
 
 // Decides every object's cover. Fails with a Problem if the programme doesn't make sense.
 pub fn plan(programme: Programme) -> Plan {
+  // A sound programme gets a plan, and any other is refused for a mistake that it really has.
+  claim succeeds == is_sound(programme)
+  claim if fails problem { has_problem(programme, problem) }
+
   // Neither the ceiling nor a shipment's limit is ever passed.
   claim if succeeds {
     every day: Int { guaranteed_on(result.awards, day) <= programme.ceiling.units }
@@ -67,9 +72,30 @@ pub fn plan(programme: Programme) -> Plan {
 
   loans = programme.loans()
   allocation = allocate(programme.limits(), loans)
+  proof each_object_has_one_award(programme, loans, allocation.awards)
   Plan {
     awards: allocation.awards,
     bills: bills_for(programme.exhibitions.map(exhibition => exhibition.id), allocation.awards),
     binding: binding_days(allocation),
+  }
+}
+
+// No two objects share an id, so each matches only the loan that was made from it.
+proof fn each_object_has_one_award(programme: Programme, loans: [Loan], awards: [Award]) {
+  require programme.objects.all_distinct(object => object.id)
+  require loans.size == programme.objects.size
+  require every at, loan in loans { programme.is_loan_of(loan, programme.objects[at]) }
+  require is_permutation(awards.map(award => award.loan), loans)
+  claim every object in programme.objects {
+    awards.count(award => programme.is_loan_of(award.loan, object)) == 1
+  }
+
+  prove every at in 0..loans.size {
+    awards.count(award => programme.is_loan_of(award.loan, programme.objects[at])) == 1
+  } by {
+    object = programme.objects[at]
+    prove loans[..at].count(loan => programme.is_loan_of(loan, object)) == 0
+    prove loans[at + 1..].count(loan => programme.is_loan_of(loan, object)) == 0
+    prove loans.count(loan => programme.is_loan_of(loan, object)) == 1
   }
 }

@@ -3,6 +3,9 @@ import json { Json }
 import time { Date }
 import ./allocation { Limits }
 import ./loans { Loan, Terms }
+import ./soundness {
+  has_mistake, has_problem, has_unique_ids, is_sound, is_sound_object, premium_total,
+}
 import ./units { Days, Money }
 
 pub data Programme is Json {
@@ -78,14 +81,10 @@ pub spec fn Programme.is_loan_of(self, loan: Loan, object: Object) -> Bool {
 
 // Returns a loan for each object, or fails with the first Problem.
 pub fn Programme.loans(self) -> List<Loan> {
+  claim succeeds == is_sound(self)
+  claim if fails problem { has_problem(self, problem) }
   claim if succeeds {
     result.size == @objects.size and every at, loan in result { @is_loan_of(loan, @objects[at]) }
-  }
-
-  claim if succeeds {
-    every j in 0..@objects.size {
-      every i in 0..j { @objects[i].id != @objects[j].id }
-    }
   }
 
   exhibitions = by_id(@exhibitions, exhibition => exhibition.id)
@@ -95,6 +94,8 @@ pub fn Programme.loans(self) -> List<Loan> {
   var loans = List<Loan>(), premiums: Money = 0
   for at, object in @objects {
     invariant loans.size == at and every i, done in loans { @is_loan_of(done, @objects[i]) }
+    invariant every i in 0..at { is_sound_object(self, @objects[i]) }
+    invariant premiums.units == premium_total(@objects[..at])
 
     loan = object.loan(exhibitions, shipments) catch mistake {
       fail Problem.bad_object(object.id, mistake)
@@ -128,18 +129,27 @@ pub fn Programme.limits(self) -> Limits {
 }
 
 fn by_id<T: Copy + Owned>(items: [T], id_of: fn(T) -> Text) -> Map<Text, T> {
+  claim succeeds == items.all_distinct(id_of)
+  claim if fails problem {
+    problem is :repeated_id(id) and items.count(item => id_of(item) == id) > 1
+  }
+
+  claim if succeeds {
+    every id, listed in result {
+      any item in items { id_of(item) == id and identical(item, listed) }
+    }
+  }
+
   claim if succeeds {
     every item in items { identical(result.get(id_of(item)), some(item)) }
   }
 
-  claim if succeeds {
-    every j in 0..items.size {
-      every i in 0..j { id_of(items[i]) != id_of(items[j]) }
-    }
-  }
-
   var found = Map<Text, T>()
-  for item in items {
+  for at, item in items {
+    invariant every key: Text {
+      found.has(key) == items[..at].any(done => id_of(done) == key)
+    }
+
     id = id_of(item)
     if found.has(id) { fail Problem.repeated_id(id) }
     found[id] = item
