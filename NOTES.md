@@ -23,9 +23,12 @@
 6. An exhibition is billed the premiums of its own commercially insured objects, and nothing else.
 7. The dates reported as binding are just those on which the ceiling is full, or has too little
    left for an object that it turned away.
+8. A sound programme always gets a plan. One with a mistake is refused whole, for a mistake that it
+   really has.
 
 ## Other rules
-- A programme with a mistake is refused whole, and only its first mistake is reported.
+- Only a programme's first mistake is reported. Repeated ids come first (of exhibitions, shipments
+  and then objects), and then each object in turn.
 - Ids are compared exactly, and are unique within each list. A work that comes back for a second
   visit needs a second id. One that stays on for a second exhibition has to be entered under one
   exhibition whose dates span both, or it's counted twice where its two stays overlap.

@@ -7,7 +7,7 @@ import ./bills { Bill, bills_for }
 import ./binding { binding_days, binds_on }
 import ./loans { Award, Loan }
 import ./programme { Programme }
-import ./soundness { has_problem, is_sound }
+import ./soundness { has_problem, is_first_mistake, is_sound }
 import ./units { Days, calendar }
 
 pub data Plan {
@@ -21,6 +21,7 @@ pub fn plan(programme: Programme) -> Plan {
   // A sound programme gets a plan, and any other is refused for a mistake that it really has.
   claim succeeds == is_sound(programme)
   claim if fails problem { has_problem(programme, problem) }
+  claim if fails :bad_object(id, mistake) { is_first_mistake(programme, id, mistake) }
 
   // Neither the ceiling nor a shipment's limit is ever passed.
   claim if succeeds {

@@ -3,9 +3,7 @@ import json { Json }
 import time { Date }
 import ./allocation { Limits }
 import ./loans { Loan, Terms }
-import ./soundness {
-  has_mistake, has_problem, has_unique_ids, is_sound, is_sound_object, premium_total,
-}
+import ./soundness { has_problem, is_first_mistake, is_sound, is_sound_object, premium_total }
 import ./units { Days, Money }
 
 pub data Programme is Json {
@@ -43,6 +41,7 @@ pub type Problem =
   | bad_object(id: Text, mistake: Mistake)
   | premiums_too_large
 
+// Of an object's mistakes, the one that's highest here is reported.
 pub table Mistake    | message: Str {
   unknown_exhibition | "its exhibition isn't listed"
   unknown_inbound    | "its inbound shipment isn't listed"
@@ -83,6 +82,7 @@ pub spec fn Programme.is_loan_of(self, loan: Loan, object: Object) -> Bool {
 pub fn Programme.loans(self) -> List<Loan> {
   claim succeeds == is_sound(self)
   claim if fails problem { has_problem(self, problem) }
+  claim if fails :bad_object(id, mistake) { is_first_mistake(self, id, mistake) }
   claim if succeeds {
     result.size == @objects.size and every at, loan in result { @is_loan_of(loan, @objects[at]) }
   }

@@ -80,6 +80,34 @@ test "premiums that can't be added up are refused" {
   expect programme.loans() fails Problem.premiums_too_large
 }
 
+test "premiums can add up to the largest amount, but not a penny more" {
+  var programme = sample()
+  rest = Money.units(Int.max_value()) - 2
+  programme.objects.push(Object { ..programme.objects[0], id: "dear", premium: rest })
+  expect programme.loans().size == 2
+  programme.objects[0].premium = 2.01
+  expect programme.loans() fails Problem.premiums_too_large
+}
+
+test "of several mistakes, the first is reported" {
+  var programme = sample()
+  vase = programme.objects[0]
+  programme.objects.push(Object { ..vase, id: "urn", outbound: "x", premium: none })
+  programme.objects.push(Object { ..vase, id: "jug", exhibition: "x" })
+  expect programme.loans() fails Problem.bad_object("urn", :unknown_outbound)
+  programme.objects += [programme.objects[2], vase]
+  expect programme.loans() fails Problem.repeated_id("jug")
+}
+
+test "ids are compared exactly, and only within a list" {
+  var programme = sample()
+  for id in ["Vase", "vase ", "show", "in"] {
+    programme.objects.push(Object { ..programme.objects[0], id })
+  }
+
+  expect programme.loans().size == 5
+}
+
 test "a value that's out of range is refused as it's read" {
   (piece, replacement, path) = each(
     (`"value": 60`, `"value": -1`, "objects[0].value"),

@@ -8,7 +8,7 @@ pub spec fn is_sound(programme: Programme) -> Bool {
     and premium_total(programme.objects) <= Int.max_value()
 }
 
-pub spec fn has_unique_ids(programme: Programme) -> Bool {
+spec fn has_unique_ids(programme: Programme) -> Bool {
   programme.exhibitions.all_distinct(exhibition => exhibition.id)
     and programme.shipments.all_distinct(shipment => shipment.id)
     and programme.objects.all_distinct(object => object.id)
@@ -23,7 +23,7 @@ pub spec fn is_sound_object(programme: Programme, object: Object) -> Bool {
   every mistake: Mistake { not has_mistake(programme, object, mistake) }
 }
 
-pub spec fn has_mistake(programme: Programme, object: Object, mistake: Mistake) -> Bool {
+spec fn has_mistake(programme: Programme, object: Object, mistake: Mistake) -> Bool {
   exhibition = programme.exhibitions.first_where(listed => listed.id == object.exhibition)
   inbound = programme.shipments.first_where(listed => listed.id == object.inbound)
   outbound = programme.shipments.first_where(listed => listed.id == object.outbound)
@@ -55,5 +55,16 @@ pub spec fn has_problem(programme: Programme, problem: Problem) -> Bool {
       object.id == id and has_mistake(programme, object, mistake)
     }
     :premiums_too_large => premium_total(programme.objects) > Int.max_value()
+  }
+}
+
+// No id is repeated, the objects before this one are sound, and it has no earlier kind of mistake.
+pub spec fn is_first_mistake(programme: Programme, id: Str, mistake: Mistake) -> Bool {
+  has_unique_ids(programme) and any at, object in programme.objects {
+    object.id == id
+      and (every i in 0..at { is_sound_object(programme, programme.objects[i]) })
+      and every other: Mistake {
+        Int(other) >= Int(mistake) or not has_mistake(programme, object, other)
+      }
   }
 }
