@@ -25,6 +25,9 @@
    left for an object that it turned away.
 8. A sound programme always gets a plan. One with a mistake is refused whole, for a mistake that it
    really has.
+9. A refusal gives the first reason that applied at the object's turn: its lender, its inbound
+   shipment, its outbound one, and then the ceiling, on the first of its stay's fullest days. The
+   shortfall is exact.
 
 ## Other rules
 - Only a programme's first mistake is reported. Repeated ids come first (of exhibitions, shipments
@@ -35,10 +38,10 @@
 - An object may arrive on the day its display begins, and leave on the day it ends.
 - One shipment may bring some objects and take others home, and its limit counts both. An object
   can't use the same shipment both ways.
-- An object that's over both a shipment's limit and the ceiling is put down to the shipment, inbound
-  first, and doesn't make the ceiling bind.
-- A refusal by the ceiling names the first of the stay's fullest days, and the shortfall, as they
-  stood at that object's turn. Binding dates go by the finished plan.
+- An object that's over both a shipment's limit and the ceiling doesn't make the ceiling bind.
+- A refusal goes by its object's turn, and binding dates by the finished plan. Raising a limit by
+  the shortfall needn't let the object in: one that outranks it may take the room, or another limit
+  may stop it. So plan again to be sure.
 - A ceiling of 0 binds only on days when it turns something away.
 - A missing premium is shown as 0.00. A premium that's given for an object whose lender insists
   counts as saved if the object is guaranteed.

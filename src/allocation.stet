@@ -1,5 +1,6 @@
 // Shares out the guarantee. Loans are served in turn, and each gets it if there's still room.
 import ./loans { Award, Cover, Loan, Refusal, outranks, queue }
+import ./refusals { explains_refusals, is_explained, is_right_refusal, shortfalls_remain }
 import ./timeline { Timeline }
 import ./units { Money }
 
@@ -115,6 +116,8 @@ pub fn allocate(limits: Limits, loans: [Loan]) -> Allocation {
   claim is_permutation(result.awards.map(award => award.loan), loans)
   claim is_served_in_turn(limits, result.awards)
   claim blames_ceiling_fairly(limits, result.awards)
+  claim explains_refusals(limits, result.awards)
+  claim shortfalls_remain(limits, result.awards)
   claim wastes_no_cover(limits, result.awards)
   claim loses_no_loan_to_savings(limits, result.awards)
 
@@ -166,6 +169,7 @@ fn Allocation.serve(edit self, loan: Loan) {
   claim (@awards[old @awards.size].cover is :guaranteed)
     == (loan.terms is not :commercial_only and has_room(@limits, old @awards, loan))
   claim @awards[old @awards.size].is_turned_away() == only_ceiling_stops(@limits, old @awards, loan)
+  claim is_explained(@limits, old @awards, @awards[old @awards.size])
 
   cover: Cover = match @refusal(loan) {
     none => :guaranteed
@@ -184,6 +188,8 @@ fn Allocation.serve(edit self, loan: Loan) {
 
 // The ceiling is tried last, so that it isn't blamed where raising it wouldn't help.
 fn Allocation.refusal(self, loan: Loan) -> Refusal? {
+  claim if result is some(refusal) { is_right_refusal(@limits, @awards, loan, refusal) }
+
   if loan.terms is :commercial_only { return :lender_declines }
   @shipment_refusal(loan.inbound, loan.value)
     else @shipment_refusal(loan.outbound, loan.value)

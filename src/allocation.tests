@@ -86,6 +86,19 @@ test "a loan that's over both limits is put down to its shipment" {
     == [:unplaceable(:over_shipment_limit(shipment: "van", short_by: 70))]
 }
 
+test "a loan that's over both shipments' limits is put down to the inbound one" {
+  limits = Limits { ceiling: 100, shipments: Map.of_pairs([("in", 50), ("out", 10)]) }
+  expect allocate(limits, [loan("a", 60)]).awards[0].cover
+    == :commercial(:over_shipment_limit(shipment: "in", short_by: 10))
+}
+
+test "raising the ceiling by a loan's shortfall may let in one that outranks it instead" {
+  loans = [loan("a", 60, 3), loan("b", 45, 2), loan("c", 50, 1)]
+  expect covers(loans)[2] == :commercial(:over_ceiling(day: 0, short_by: 10))
+  expect allocate(Limits { ceiling: 110 }, loans).awards.map(award => award.cover)
+    == [:guaranteed, :guaranteed, :commercial(:over_ceiling(day: 0, short_by: 45))]
+}
+
 test "the largest amounts don't overflow" {
   most = Money.units(Int.max_value())
   awards = allocate(Limits { ceiling: most }, [loan("a", most, most), loan("b", most, most)]).awards

@@ -7,6 +7,7 @@ import ./bills { Bill, bills_for }
 import ./binding { binding_days, binds_on }
 import ./loans { Award, Loan }
 import ./programme { Programme }
+import ./refusals { explains_refusals, shortfalls_remain }
 import ./soundness { has_problem, is_first_mistake, is_sound }
 import ./units { Days, calendar }
 
@@ -56,6 +57,11 @@ pub fn plan(programme: Programme) -> Plan {
       and loses_no_loan_to_savings(programme.limits(), result.awards)
   }
 
+  // A refusal names the right day or shipment and the exact shortfall, and that room is still
+  // lacking.
+  claim if succeeds { explains_refusals(programme.limits(), result.awards) }
+  claim if succeeds { shortfalls_remain(programme.limits(), result.awards) }
+
   // Each exhibition has one bill, for its own objects.
   claim if succeeds {
     result.bills.map(bill => bill.exhibition)
@@ -68,6 +74,15 @@ pub fn plan(programme: Programme) -> Plan {
   claim if succeeds {
     every day in calendar.first..=calendar.last {
       result.binding.any(run => run.has(day)) == binds_on(programme.ceiling, result.awards, day)
+    }
+  }
+
+  // A day that a refusal names is never missing from the binding dates.
+  claim if succeeds {
+    every award in result.awards {
+      if award.cover is :commercial(:over_ceiling(day, _)) | :unplaceable(:over_ceiling(day, _)) {
+        result.binding.any(run => run.has(day))
+      }
     }
   }
 

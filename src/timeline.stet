@@ -69,6 +69,10 @@ pub fn Timeline.periods(self, days: Days) -> List<Period> {
     any period in result { period.days.has(day) }
   }
 
+  claim every j in 0..result.size {
+    every i in 0..j { result[i].days.last < result[j].days.first }
+  }
+
   var periods = List<Period>(), first: Day = days.first, next = @steps_until(days.first)
   while next < @steps.size and @steps[next].from <= days.last {
     last = @steps[next].from - 1
