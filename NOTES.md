@@ -18,8 +18,9 @@
    it's back: guaranteed, commercially insured or unplaceable.
 4. No object gets cover that its lender refuses. One whose lender refuses commercial insurance is
    guaranteed or reported as unplaceable, and no other object is ever unplaceable.
-5. Cover goes first to lenders who insist, and then by premium saved. No object misses out while
-   there's room for it, or because of one that ranks below it.
+5. Cover goes first to lenders who insist, then by premium saved, and then to the object that's
+   listed first. No object misses out while there's room for it, or because of one that ranks below
+   it.
 6. An exhibition is billed the premiums of its own commercially insured objects, and nothing else.
 7. The dates reported as binding are just those on which the ceiling is full, or has too little
    left for an object that it turned away.

@@ -1,5 +1,5 @@
 // Shares out the guarantee. Loans are served in turn, and each gets it if there's still room.
-import ./loans { Award, Cover, Loan, Refusal, outranks, queue }
+import ./loans { Award, Cover, Loan, Refusal, keeps_listed_order, outranks, queue }
 import ./refusals { explains_refusals, is_explained, is_right_refusal, shortfalls_remain }
 import ./timeline { Timeline }
 import ./units { Money }
@@ -115,6 +115,7 @@ pub fn allocate(limits: Limits, loans: [Loan]) -> Allocation {
   // Each loan gets exactly one answer.
   claim is_permutation(result.awards.map(award => award.loan), loans)
   claim is_served_in_turn(limits, result.awards)
+  claim keeps_listed_order(result.awards.map(award => award.loan), loans)
   claim blames_ceiling_fairly(limits, result.awards)
   claim explains_refusals(limits, result.awards)
   claim shortfalls_remain(limits, result.awards)

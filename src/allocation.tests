@@ -36,6 +36,15 @@ test "of loans that tie, the ones listed first win" (terms: Terms) {
   expect winners(loans) == if terms is :commercial_only { [] } else { ["50", "49"] }
 }
 
+test "among lenders who insist, a quote comes before none, and then it goes by the list" {
+  loans = [
+    loan("z", 40, 0, :guarantee_only),
+    loan("a", 30, 0, :guarantee_only),
+    loan("quoted", 60, 0.01, :guarantee_only),
+  ]
+  expect winners(loans) == ["quoted", "z"]
+}
+
 test "an unplaceable loan uses none of the ceiling" {
   expect covers([loan("huge", 101, terms: :guarantee_only), loan("b", 100)])
     == [:unplaceable(:over_ceiling(day: 0, short_by: 1)), :guaranteed]

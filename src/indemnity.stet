@@ -5,7 +5,7 @@ import ./allocation {
 }
 import ./bills { Bill, bills_for }
 import ./binding { binding_days, binds_on }
-import ./loans { Award, Loan }
+import ./loans { Award, Loan, keeps_listed_order, ties_with }
 import ./programme { Programme }
 import ./refusals { explains_refusals, shortfalls_remain }
 import ./soundness { has_problem, is_first_mistake, is_sound }
@@ -15,6 +15,17 @@ pub data Plan {
   awards: List<Award>,  // One for each object, in the order that they were served.
   bills: List<Bill>,    // One for each exhibition, in the programme's order.
   binding: List<Days>,  // When the ceiling binds, earliest first.
+}
+
+// Of two objects that rank the same, the one that's listed first is served first.
+spec fn ties_go_to_first_listed(programme: Programme, awards: [Award]) -> Bool {
+  ids = programme.objects.map(object => object.id)
+  every j in 0..awards.size {
+    every i in 0..j {
+      not ties_with(awards[i].loan, awards[j].loan)
+        or appears_before(ids, awards[i].loan.object, awards[j].loan.object)
+    }
+  }
 }
 
 // Decides every object's cover. Fails with a Problem if the programme doesn't make sense.
@@ -57,6 +68,8 @@ pub fn plan(programme: Programme) -> Plan {
       and loses_no_loan_to_savings(programme.limits(), result.awards)
   }
 
+  claim if succeeds { ties_go_to_first_listed(programme, result.awards) }
+
   // A refusal names the right day or shipment and the exact shortfall, and that room is still
   // lacking.
   claim if succeeds { explains_refusals(programme.limits(), result.awards) }
@@ -89,6 +102,7 @@ pub fn plan(programme: Programme) -> Plan {
   loans = programme.loans()
   allocation = allocate(programme.limits(), loans)
   proof each_object_has_one_award(programme, loans, allocation.awards)
+  proof ties_follow_objects(programme, loans, allocation.awards)
   Plan {
     awards: allocation.awards,
     bills: bills_for(programme.exhibitions.map(exhibition => exhibition.id), allocation.awards),
@@ -114,4 +128,11 @@ proof fn each_object_has_one_award(programme: Programme, loans: [Loan], awards: 
     prove loans[at + 1..].count(loan => programme.is_loan_of(loan, object)) == 0
     prove loans.count(loan => programme.is_loan_of(loan, object)) == 1
   }
+}
+
+// The loans are listed as their objects are.
+proof fn ties_follow_objects(programme: Programme, loans: [Loan], awards: [Award]) {
+  require loans.map(loan => loan.object) == programme.objects.map(object => object.id)
+  require keeps_listed_order(awards.map(award => award.loan), loans)
+  claim ties_go_to_first_listed(programme, awards)
 }

@@ -50,12 +50,25 @@ pub spec fn outranks(a: Loan, b: Loan) -> Bool {
     or ((a.terms is :guarantee_only) == (b.terms is :guarantee_only) and a.premium > b.premium)
 }
 
+pub spec fn ties_with(a: Loan, b: Loan) -> Bool { not outranks(a, b) and not outranks(b, a) }
+
+// Loans that tie are served in the order that they were listed.
+pub spec fn keeps_listed_order(served: [Loan], listed: [Loan]) -> Bool {
+  every j in 0..served.size {
+    every i in 0..j {
+      not ties_with(served[i], served[j]) or appears_before(listed, served[i], served[j])
+    }
+  }
+}
+
 // Returns the loans in the order that they're served. Loans that tie stay as they were listed.
 pub fn queue(loans: [Loan]) -> List<Loan> {
   claim is_permutation(result, loans)
   claim every j in 0..result.size {
     every i in 0..j { not outranks(result[j], result[i]) }
   }
+
+  claim keeps_listed_order(result, loans)
 
   loans.sorted_by(loan => (loan.terms is not :guarantee_only, -loan.premium.units))
 }
