@@ -2,7 +2,7 @@
 import ./allocation { Allocation, guaranteed_on }
 import ./loans { Award }
 import ./timeline { Period, Timeline }
-import ./units { Days, Money, calendar }
+import ./units { Day, Days, Money, calendar }
 
 // The ceiling binds if loans have filled it, or what's left is too little for one that it turned
 // away and that's here on the day.
@@ -15,14 +15,23 @@ pub spec fn binds_on(ceiling: Money, awards: [Award], day: Int) -> Bool {
   }
 }
 
+// The runs are in order, and there's at least a day between any two.
+pub spec fn are_ordered_and_apart(runs: [Days]) -> Bool {
+  every j in 0..runs.size {
+    every i in 0..j { runs[i].last + 1 < runs[j].first }
+  }
+}
+
 // Returns the days on which the ceiling binds, in order, with neighbours joined into one run.
 pub fn binding_days(allocation: Allocation) -> List<Days> {
   spec ceiling = allocation.limits.ceiling
   spec awards = allocation.awards
 
-  claim every day in calendar.first..=calendar.last {
+  claim every day: Day {
     result.any(run => run.has(day)) == binds_on(ceiling, awards, day)
   }
+
+  claim are_ordered_and_apart(result)
 
   var runs = List<Days>()
   turned_away = largest_turned_away(allocation.awards)
@@ -33,6 +42,11 @@ pub fn binding_days(allocation: Allocation) -> List<Days> {
         == (binds_on(ceiling, awards, day) and is_among(levels[..at], day))
     }
 
+    invariant are_ordered_and_apart(runs)
+    invariant every run in runs {
+      every later in levels[at..] { run.last < later.days.first }
+    }
+
     headroom = allocation.limits.ceiling - covered.amount
     is_full = headroom == 0 and covered.amount > 0
     parts = turned_away.periods(covered.days)
@@ -41,6 +55,12 @@ pub fn binding_days(allocation: Allocation) -> List<Days> {
         runs.any(run => run.has(day))
           == (binds_on(ceiling, awards, day)
             and (is_among(levels[..at], day) or is_among(parts[..done], day)))
+      }
+
+      invariant are_ordered_and_apart(runs)
+      invariant every run in runs {
+        run.last <= covered.days.last
+          and every later in parts[done..] { run.last < later.days.first }
       }
 
       if is_full or largest.amount > headroom { append(edit runs, largest.days) }
@@ -81,9 +101,13 @@ fn largest_turned_away(awards: [Award]) -> Timeline {
 }
 
 fn append(edit runs: List<Days>, days: Days) {
+  proved require are_ordered_and_apart(runs) and every run in runs { run.last < days.first }
+
   claim every day: Int {
     runs.any(run => run.has(day)) == ((old runs).any(run => run.has(day)) or days.has(day))
   }
+
+  claim are_ordered_and_apart(runs) and every run in runs { run.last <= days.last }
 
   if edit runs.last() is some(run) and run.last + 1 == days.first {
     run.last = days.last

@@ -4,12 +4,12 @@ import ./allocation {
   loses_no_loan_to_savings, wastes_no_cover,
 }
 import ./bills { Bill, bills_for }
-import ./binding { binding_days, binds_on }
+import ./binding { are_ordered_and_apart, binding_days, binds_on }
 import ./loans { Award, Loan, keeps_listed_order, ties_with }
 import ./programme { Programme }
 import ./refusals { explains_refusals, shortfalls_remain }
 import ./soundness { has_problem, is_first_mistake, is_sound }
-import ./units { Days, calendar }
+import ./units { Day, Days }
 
 pub data Plan {
   awards: List<Award>,  // One for each object, in the order that they were served.
@@ -85,10 +85,12 @@ pub fn plan(programme: Programme) -> Plan {
   // The binding dates are exact, and rest on the right refusals.
   claim if succeeds { blames_ceiling_fairly(programme.limits(), result.awards) }
   claim if succeeds {
-    every day in calendar.first..=calendar.last {
+    every day: Day {
       result.binding.any(run => run.has(day)) == binds_on(programme.ceiling, result.awards, day)
     }
   }
+
+  claim if succeeds { are_ordered_and_apart(result.binding) }
 
   // A day that a refusal names is never missing from the binding dates.
   claim if succeeds {
