@@ -19,13 +19,20 @@ spec fn Bill.share(self, award: Award) -> Int {
   if award.loan.exhibition == @exhibition { award.loan.premium.units } else { 0 }
 }
 
-// Returns a bill for each of the exhibitions, in order. The premiums' total has to fit in a Money.
+// Returns a bill for each of the exhibitions, in order.
 pub fn bills_for(exhibitions: [Text], awards: [Award]) -> List<Bill> {
+  proved require awards.sum(award => award.loan.premium.units) <= Int.max_value()
+
+  claim never panics
   claim result.map(bill => bill.exhibition) == exhibitions
   claim every bill in result { bill.adds_up(awards) }
 
   var bills = Map<Text, Bill>()
-  for award in awards {
+  for at, award in awards {
+    invariant every _, bill in bills {
+      bill.due.units + bill.saved.units <= awards[..at].sum(done => done.loan.premium.units)
+    }
+
     exhibition = award.loan.exhibition
     edit bill = bills.get_or_insert(exhibition, Bill { exhibition })
     match award.cover {

@@ -8,7 +8,7 @@ import ./binding { are_ordered_and_apart, binding_days, binds_on }
 import ./loans { Award, Loan, keeps_listed_order, ties_with }
 import ./programme { Programme }
 import ./refusals { explains_refusals, shortfalls_remain }
-import ./soundness { has_problem, is_first_mistake, is_sound }
+import ./soundness { has_problem, is_first_mistake, is_sound, premium_total }
 import ./units { Day, Days }
 
 pub data Plan {
@@ -31,6 +31,8 @@ spec fn ties_go_to_first_listed(programme: Programme, awards: [Award]) -> Bool {
 // Decides every object's cover. Fails with a Problem if the programme doesn't make sense.
 pub fn plan(programme: Programme) -> Plan {
   // A sound programme gets a plan, and any other is refused for a mistake that it really has.
+  claim never panics
+  claim terminates
   claim succeeds == is_sound(programme)
   claim if fails problem { has_problem(programme, problem) }
   claim if fails :bad_object(id, mistake) { is_first_mistake(programme, id, mistake) }
@@ -105,6 +107,7 @@ pub fn plan(programme: Programme) -> Plan {
   allocation = allocate(programme.limits(), loans)
   proof each_object_has_one_award(programme, loans, allocation.awards)
   proof ties_follow_objects(programme, loans, allocation.awards)
+  proof premiums_are_kept(programme, loans, allocation.awards)
   Plan {
     awards: allocation.awards,
     bills: bills_for(programme.exhibitions.map(exhibition => exhibition.id), allocation.awards),
@@ -137,4 +140,16 @@ proof fn ties_follow_objects(programme: Programme, loans: [Loan], awards: [Award
   require loans.map(loan => loan.object) == programme.objects.map(object => object.id)
   require keeps_listed_order(awards.map(award => award.loan), loans)
   claim ties_go_to_first_listed(programme, awards)
+}
+
+// The awards have the same premiums as the objects, whose total was checked, so no bill overflows.
+proof fn premiums_are_kept(programme: Programme, loans: [Loan], awards: [Award]) {
+  require loans.size == programme.objects.size
+  require every at, loan in loans { programme.is_loan_of(loan, programme.objects[at]) }
+  require is_permutation(awards.map(award => award.loan), loans)
+  claim awards.sum(award => award.loan.premium.units) == premium_total(programme.objects)
+
+  prove loans.sum(loan => loan.premium.units) == premium_total(programme.objects)
+
+  permutation_sum(awards.map(award => award.loan), loans, loan => loan.premium.units)
 }

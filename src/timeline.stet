@@ -31,14 +31,22 @@ pub fn Timeline.new() -> Timeline {
   Timeline { steps: [] }
 }
 
-// Adds the amount to each of the days. The caller has to know that the sums fit.
+// Adds the amount to each of the days.
 pub fn Timeline.add(edit self, days: Days, amount: Money) {
+  proved require every day in days.first..=days.last { @on(day) + amount.units <= Int.max_value() }
+
+  claim never panics
   claim every day: Int {
     @on(day) == (old self).on(day) + if days.has(day) { amount.units } else { 0 }
   }
 
   start = @split_at(days.first)
   end = @split_at(days.last + 1)
+  spec before = @steps
+  prove every i in start..end {
+    days.has(before[i].from) and before[i].amount.units == @on(before[i].from)
+  }
+
   for at in start..end { @steps[at].amount += amount }
 }
 
