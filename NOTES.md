@@ -15,7 +15,7 @@
 1. The guaranteed value never exceeds the ceiling on any day, including days in transit.
 2. No shipment carries more guaranteed value than its limit.
 3. Every object gets exactly one answer, which holds from the day it leaves its lender to the day
-   it's back: guaranteed, commercially insured or unplaceable.
+   it's back: guaranteed, commercially insured or unplaceable. That includes all of its display.
 4. No object gets cover that its lender refuses. One whose lender refuses commercial insurance is
    guaranteed or reported as unplaceable, and no other object is ever unplaceable.
 5. Cover goes first to lenders who insist, then by premium saved, and then to the object that's

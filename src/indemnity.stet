@@ -58,6 +58,11 @@ pub fn plan(programme: Programme) -> Plan {
     }
   }
 
+  // That answer holds on every day that the object is on display.
+  claim if succeeds {
+    every award in result.awards { programme.lasts_for_display(award.loan) }
+  }
+
   // No lender gets cover that it refuses.
   claim if succeeds {
     every award in result.awards { award.suits_lender() }
@@ -107,6 +112,7 @@ pub fn plan(programme: Programme) -> Plan {
   allocation = allocate(programme.limits(), loans)
   proof each_object_has_one_award(programme, loans, allocation.awards)
   proof ties_follow_objects(programme, loans, allocation.awards)
+  proof displays_are_kept(programme, loans, allocation.awards)
   proof premiums_are_kept(programme, loans, allocation.awards)
   Plan {
     awards: allocation.awards,
@@ -140,6 +146,14 @@ proof fn ties_follow_objects(programme: Programme, loans: [Loan], awards: [Award
   require loans.map(loan => loan.object) == programme.objects.map(object => object.id)
   require keeps_listed_order(awards.map(award => award.loan), loans)
   claim ties_go_to_first_listed(programme, awards)
+}
+
+proof fn displays_are_kept(programme: Programme, loans: [Loan], awards: [Award]) {
+  require every loan in loans { programme.lasts_for_display(loan) }
+  require is_permutation(awards.map(award => award.loan), loans)
+  claim every award in awards { programme.lasts_for_display(award.loan) }
+
+  permutation_all(awards.map(award => award.loan), loans, loan => programme.lasts_for_display(loan))
 }
 
 // The awards have the same premiums as the objects, whose total was checked, so no bill overflows.

@@ -78,6 +78,19 @@ pub spec fn Programme.is_loan_of(self, loan: Loan, object: Object) -> Bool {
     }
 }
 
+// Whether the loan's stay includes all the days on which its object is on display.
+pub spec fn Programme.lasts_for_display(self, loan: Loan) -> Bool {
+  every object in @objects { object.id != loan.object or @spans_display(loan, object) }
+}
+
+spec fn Programme.spans_display(self, loan: Loan, object: Object) -> Bool {
+  every exhibition in @exhibitions {
+    exhibition.id != object.exhibition
+      or (loan.stay.has((object.display?.from else exhibition.opens).day_number())
+        and loan.stay.has((object.display?.to else exhibition.closes).day_number()))
+  }
+}
+
 // Returns a loan for each object, or fails with the first Problem.
 pub fn Programme.loans(self) -> List<Loan> {
   claim succeeds == is_sound(self)
@@ -87,6 +100,10 @@ pub fn Programme.loans(self) -> List<Loan> {
     result.size == @objects.size and every at, loan in result { @is_loan_of(loan, @objects[at]) }
   }
 
+  claim if succeeds {
+    every loan in result { @lasts_for_display(loan) }
+  }
+
   exhibitions = by_id(@exhibitions, exhibition => exhibition.id)
   shipments = by_id(@shipments, shipment => shipment.id)
   _ = by_id(@objects, object => object.id)
@@ -94,6 +111,7 @@ pub fn Programme.loans(self) -> List<Loan> {
   var loans = List<Loan>(), premiums: Money = 0
   for at, object in @objects {
     invariant loans.size == at and every i, done in loans { @is_loan_of(done, @objects[i]) }
+    invariant every i, done in loans { @spans_display(done, @objects[i]) }
     invariant every i in 0..at { is_sound_object(self, @objects[i]) }
     invariant premiums.units == premium_total(@objects[..at])
 
