@@ -28,6 +28,21 @@ fn report_error(exit_code: u8, message: Str) -> u8 {
 }
 
 fn main() -> u8 {
+  // Once there's a plan, the exit code says whether its report was written and all have cover.
+  claim every indemnity.plan(_) returned planned {
+    all_placed = planned.awards.all(award => award.cover is not :unplaceable(_))
+    if io.with_stdout returned _ {
+      result == if all_placed { 0 } else { 1 }
+    } else {
+      result == 3
+    }
+  }
+
+  // Bad input is never taken for success, and gets no report.
+  claim if read_programme failed _ or indemnity.plan failed _ {
+    result == 2 and io.with_stdout never called
+  }
+
   options = cli.read<Options>("indemnity") catch e { return cli.report(e) }
   plan = indemnity.plan(read_programme(options.file)) catch e { return report_error(2, "{e}") }
   io.with_stdout(add => add(report(plan))) catch e {
