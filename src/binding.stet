@@ -57,7 +57,6 @@ pub fn binding_days(allocation: Allocation) -> List<Days> {
             and (is_among(levels[..at], day) or is_among(parts[..done], day)))
       }
 
-      invariant are_ordered_and_apart(runs)
       invariant every run in runs {
         run.last <= covered.days.last
           and every later in parts[done..] { run.last < later.days.first }

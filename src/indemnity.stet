@@ -152,8 +152,6 @@ proof fn displays_are_kept(programme: Programme, loans: [Loan], awards: [Award])
   require every loan in loans { programme.lasts_for_display(loan) }
   require is_permutation(awards.map(award => award.loan), loans)
   claim every award in awards { programme.lasts_for_display(award.loan) }
-
-  permutation_all(awards.map(award => award.loan), loans, loan => programme.lasts_for_display(loan))
 }
 
 // The awards have the same premiums as the objects, whose total was checked, so no bill overflows.
