@@ -29,6 +29,12 @@ pub fn bills_for(exhibitions: [Text], awards: [Award]) -> List<Bill> {
 
   var bills = Map<Text, Bill>()
   for at, award in awards {
+    // The prover can find this one, but only by a long search.
+    invariant every id: Text {
+      so_far = bills.get(id) else Bill { exhibition: id }
+      so_far.exhibition == id and so_far.adds_up(awards[..at])
+    }
+
     invariant every _, bill in bills {
       bill.due.units + bill.saved.units <= awards[..at].sum(done => done.loan.premium.units)
     }
