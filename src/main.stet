@@ -28,6 +28,11 @@ fn report_error(exit_code: u8, message: Str) -> u8 {
 }
 
 fn main() -> u8 {
+  // Given valid options, it plans the programme that it reads.
+  claim cli.read<Options> called
+  claim after cli.read<Options>(_, _, _, _, _) returned _ { read_programme called }
+  claim after read_programme(_) returned programme { indemnity.plan(programme) called }
+
   // Once there's a plan, the exit code says whether its report was written and all have cover.
   claim every indemnity.plan(_) returned planned {
     all_placed = planned.awards.all(award => award.cover is not :unplaceable(_))

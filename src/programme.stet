@@ -128,6 +128,7 @@ pub fn Programme.loans(self) -> List<Loan> {
 }
 
 pub fn Programme.limits(self) -> Limits {
+  claim succeeds == @shipments.all_distinct(shipment => shipment.id)
   claim if succeeds { result.ceiling == @ceiling }
   claim if succeeds {
     every shipment in @shipments { result.shipments.get(shipment.id) == shipment.limit }
