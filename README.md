@@ -67,22 +67,46 @@ plan's days are numbers, which `time.Date.from_day_number` turns into dates.
 
 ## What's proved, and what's tested
 
-Proved, for every plan that `plan` returns:
+Proved of `plan`, for every `Programme`:
+- It ends, and doesn't crash or overflow, unless memory runs out.
+- It returns a plan just when the programme is sound, as [src/soundness.stet](src/soundness.stet)
+  defines it. Any other is refused, for a mistake that it really has. If that mistake is an
+  object's, no object listed before it has one.
+
+Proved, for every plan that it returns:
 - The guaranteed value never exceeds the ceiling on any day, including days in transit, nor the
   limit of any shipment.
-- Every object has exactly one answer for its whole stay.
+- Every object has exactly one answer for its whole stay, which includes all of its display.
 - No lender gets cover that it refuses. An object whose lender insists is guaranteed or unplaceable,
   and no other is unplaceable.
-- Lenders who insist are served first, and then larger premiums. An object is guaranteed just when
-  its lender allows it and those before it have left room.
+- Lenders who insist are served first, then larger premiums, and then the object listed first. An
+  object is guaranteed just when its lender allows it and those before it have left room.
 - No object that could be guaranteed is left out if it would still fit at the end, and none is
   unplaceable because of one that could have been insured commercially.
-- Each bill is the sum of its own exhibition's commercial premiums.
-- The binding days are exactly those described above.
+- A refusal gives the first reason that applied at the object's turn: its lender, its inbound
+  shipment, its outbound one, or the ceiling on the first of its stay's fullest days. The shortfall
+  is exact for that turn, and at least as much is still lacking in the finished plan. It isn't a
+  promise that raising the limit by that much would let the object in.
+- Each bill is the sum of its own exhibition's commercial premiums, and what it shows as saved is
+  the sum of the guaranteed objects' premiums.
+- The binding days are exactly those described above. They come in order, with neighbours joined,
+  and include every day that a refusal names.
 
-Only tested, by examples and against a slow model that works a day at a time:
-- That a sound programme gets a plan without a crash, and that each kind of mistake is refused.
-- That ties go to the object listed first.
-- The day, shipment and shortfall that a refusal names, and that binding days come in order, joined.
-- Reading JSON, the printed report and the exit codes. A script runs 100,000 objects over 20 years
-  through the command, which takes under a second.
+Proved of the command: it plans the programme that it reads. Its exit code is then 0 or 1 by whether
+that plan has an unplaceable object, or 3 if writing fails. A programme that can't be read or is
+refused gives 2, and no report.
+
+The proofs begin at a `Programme` and end at a `Plan`, and rely on Stet's standard library, such as
+its sorting and its dates. They don't say that the total bill is the lowest possible.
+
+Checked at run time, whenever such a value is read or built: that no amount is negative, and that no
+exhibition, shipment or display ends before it begins. In JSON that's bad input, and in a caller's
+own code it's a panic.
+
+Only tested:
+- Reading JSON and the options, and the wording of each mistake, by examples.
+- Which id is named when several are repeated, by examples.
+- The printed report. It's compared with a slow model that works a day at a time, and so is the
+  `Plan` itself. The generated programmes have pennies and vast amounts, exhibitions with different
+  dates, objects with no premium or no display, and dates at both ends of the calendar.
+- Size. A script runs 100,000 objects over 20 years through the command, which takes under a second.
