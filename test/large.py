@@ -43,13 +43,12 @@ for show in range(1000):
                 "inbound": inbound, "outbound": outbound,
             }
 
-with open("large.json", "w") as file:
-    json.dump({
-        "ceiling": CEILING, "exhibitions": exhibitions,
-        "shipments": list(shipments.values()), "objects": list(objects.values()),
-    }, file)
+programme = json.dumps({
+    "ceiling": CEILING, "exhibitions": exhibitions,
+    "shipments": list(shipments.values()), "objects": list(objects.values()),
+})
 
-run = subprocess.run([os.environ["PROGRAM"], "large.json"], capture_output=True, text=True)
+run = subprocess.run([os.environ["PROGRAM"]], input=programme, capture_output=True, text=True)
 assert run.returncode == 1, run.stderr
 awards, bills, binding = [part.splitlines() for part in run.stdout.split("\n\n")]
 rows = [line.split() for line in awards[2:]]
