@@ -6,7 +6,7 @@ import ./allocation {
 import ./bills { Bill, bills_for }
 import ./binding { are_ordered_and_apart, binding_days, binds_on }
 import ./loans { Award, Loan, keeps_listed_order, ties_with }
-import ./programme { Programme }
+import ./programme { Programme, limits_of, loans_of }
 import ./refusals { explains_refusals, shortfalls_remain }
 import ./soundness { has_problem, is_first_mistake, is_sound, premium_total }
 import ./units { Day, Days }
@@ -70,17 +70,17 @@ pub fn plan(programme: Programme) -> Plan {
 
   // Cover goes by rank, and nobody misses out needlessly.
   claim if succeeds {
-    is_served_in_turn(programme.limits(), result.awards)
-      and wastes_no_cover(programme.limits(), result.awards)
-      and loses_no_loan_to_savings(programme.limits(), result.awards)
+    is_served_in_turn(limits_of(programme), result.awards)
+      and wastes_no_cover(limits_of(programme), result.awards)
+      and loses_no_loan_to_savings(limits_of(programme), result.awards)
   }
 
   claim if succeeds { ties_go_to_first_listed(programme, result.awards) }
 
   // A refusal names the right day or shipment and the exact shortfall, and that room is still
   // lacking.
-  claim if succeeds { explains_refusals(programme.limits(), result.awards) }
-  claim if succeeds { shortfalls_remain(programme.limits(), result.awards) }
+  claim if succeeds { explains_refusals(limits_of(programme), result.awards) }
+  claim if succeeds { shortfalls_remain(limits_of(programme), result.awards) }
 
   // Each exhibition has one bill, for its own objects.
   claim if succeeds {
@@ -90,7 +90,7 @@ pub fn plan(programme: Programme) -> Plan {
   }
 
   // The binding dates are exact, and rest on the right refusals.
-  claim if succeeds { blames_ceiling_fairly(programme.limits(), result.awards) }
+  claim if succeeds { blames_ceiling_fairly(limits_of(programme), result.awards) }
   claim if succeeds {
     every day: Day {
       result.binding.any(run => run.has(day)) == binds_on(programme.ceiling, result.awards, day)
@@ -108,8 +108,8 @@ pub fn plan(programme: Programme) -> Plan {
     }
   }
 
-  loans = programme.loans()
-  allocation = allocate(programme.limits(), loans)
+  loans = loans_of(programme)
+  allocation = allocate(limits_of(programme), loans)
   proof each_object_has_one_award(programme, loans, allocation.awards)
   proof ties_follow_objects(programme, loans, allocation.awards)
   proof displays_are_kept(programme, loans, allocation.awards)

@@ -92,28 +92,30 @@ spec fn Programme.spans_display(self, loan: Loan, object: Object) -> Bool {
 }
 
 // Returns a loan for each object, or fails with the first Problem.
-pub fn Programme.loans(self) -> List<Loan> {
-  claim succeeds == is_sound(self)
-  claim if fails problem { has_problem(self, problem) }
-  claim if fails :bad_object(id, mistake) { is_first_mistake(self, id, mistake) }
+pub fn loans_of(programme: Programme) -> List<Loan> {
+  claim succeeds == is_sound(programme)
+  claim if fails problem { has_problem(programme, problem) }
+  claim if fails :bad_object(id, mistake) { is_first_mistake(programme, id, mistake) }
   claim if succeeds {
-    result.size == @objects.size and every at, loan in result { @is_loan_of(loan, @objects[at]) }
+    result.size == programme.objects.size
+      and every at, loan in result { programme.is_loan_of(loan, programme.objects[at]) }
   }
 
   claim if succeeds {
-    every loan in result { @lasts_for_display(loan) }
+    every loan in result { programme.lasts_for_display(loan) }
   }
 
-  exhibitions = by_id(@exhibitions, exhibition => exhibition.id)
-  shipments = by_id(@shipments, shipment => shipment.id)
-  _ = by_id(@objects, object => object.id)
+  exhibitions = by_id(programme.exhibitions, exhibition => exhibition.id)
+  shipments = by_id(programme.shipments, shipment => shipment.id)
+  _ = by_id(programme.objects, object => object.id)
 
   var loans = List<Loan>(), premiums: Money = 0
-  for at, object in @objects {
-    invariant loans.size == at and every i, done in loans { @is_loan_of(done, @objects[i]) }
-    invariant every i, done in loans { @spans_display(done, @objects[i]) }
-    invariant every i in 0..at { is_sound_object(self, @objects[i]) }
-    invariant premiums.units == premium_total(@objects[..at])
+  for at, object in programme.objects {
+    invariant loans.size == at
+      and every i, done in loans { programme.is_loan_of(done, programme.objects[i]) }
+    invariant every i, done in loans { programme.spans_display(done, programme.objects[i]) }
+    invariant every i in 0..at { is_sound_object(programme, programme.objects[i]) }
+    invariant premiums.units == premium_total(programme.objects[..at])
 
     loan = object.loan(exhibitions, shipments) catch mistake {
       fail Problem.bad_object(object.id, mistake)
@@ -127,15 +129,15 @@ pub fn Programme.loans(self) -> List<Loan> {
   loans
 }
 
-pub fn Programme.limits(self) -> Limits {
-  claim succeeds == @shipments.all_distinct(shipment => shipment.id)
-  claim if succeeds { result.ceiling == @ceiling }
+pub fn limits_of(programme: Programme) -> Limits {
+  claim succeeds == programme.shipments.all_distinct(shipment => shipment.id)
+  claim if succeeds { result.ceiling == programme.ceiling }
   claim if succeeds {
-    every shipment in @shipments { result.shipments.get(shipment.id) == shipment.limit }
+    every shipment in programme.shipments { result.shipments.get(shipment.id) == shipment.limit }
   }
 
-  var limits = Limits { ceiling: @ceiling }
-  shipments = by_id(@shipments, shipment => shipment.id)
+  var limits = Limits { ceiling: programme.ceiling }
+  shipments = by_id(programme.shipments, shipment => shipment.id)
   for id, shipment in shipments {
     invariant every key, listed in shipments {
       limits.shipments.get(key) == if _rest.has(key) { none } else { listed.limit }

@@ -19,16 +19,16 @@ fn sample() -> Programme { json.decode_strict<Programme>(march) }
 
 // The sample's loans, after one piece of its text is replaced.
 fn loans_with(piece: Str, replacement: Str) -> List<Loan> {
-  json.decode_strict<Programme>(march.replace(piece, replacement)).loans()
+  loans_of(json.decode_strict<Programme>(march.replace(piece, replacement)))
 }
 
 test "a stay runs from the first departure to the last arrival" {
-  stay = sample().loans()[0].stay
+  stay = loans_of(sample())[0].stay
   expect Date.from_day_number(stay.first) == date("2027-03-01")
   expect Date.from_day_number(stay.last) == date("2027-03-31")
 }
 
-expect sample().limits() == Limits { ceiling: 100, shipments: Map.of_pairs([("in", 70.50)]) }
+expect limits_of(sample()) == Limits { ceiling: 100, shipments: Map.of_pairs([("in", 70.50)]) }
 
 test "each mistake in an object is named" {
   (piece, replacement, mistake) = each(
@@ -53,40 +53,40 @@ test "an object that's shown for part of an exhibition can travel while it's ope
   programme.shipments[0].arrives = date("2027-03-12")
   programme.shipments[1].departs = date("2027-03-15")
   programme.objects[0].display = Display { from: date("2027-03-12"), to: date("2027-03-15") }
-  expect programme.loans().size == 1
+  expect loans_of(programme).size == 1
 }
 
 test "an object can't be shown outside its exhibition's dates" {
   (from, to) = each(("2027-03-09", "2027-03-20"), ("2027-03-10", "2027-03-21"))
   var programme = sample()
   programme.objects[0].display = Display { from: date(from), to: date(to) }
-  expect programme.loans() fails Problem.bad_object("vase", :shown_while_closed)
+  expect loans_of(programme) fails Problem.bad_object("vase", :shown_while_closed)
 }
 
 test "an id can't be used twice in one list" {
   var programme = sample()
   programme.objects.push(programme.objects[0])
-  expect programme.loans() fails Problem.repeated_id("vase")
+  expect loans_of(programme) fails Problem.repeated_id("vase")
   programme.shipments.push(programme.shipments[0])
-  expect programme.loans() fails Problem.repeated_id("in")
+  expect loans_of(programme) fails Problem.repeated_id("in")
   programme.exhibitions.push(programme.exhibitions[0])
-  expect programme.loans() fails Problem.repeated_id("show")
+  expect loans_of(programme) fails Problem.repeated_id("show")
 }
 
 test "premiums that can't be added up are refused" {
   var programme = sample()
   dear = Object { ..programme.objects[0], id: "dear", premium: Money.units(Int.max_value()) }
   programme.objects.push(dear)
-  expect programme.loans() fails Problem.premiums_too_large
+  expect loans_of(programme) fails Problem.premiums_too_large
 }
 
 test "premiums can add up to the largest amount, but not a penny more" {
   var programme = sample()
   rest = Money.units(Int.max_value()) - 2
   programme.objects.push(Object { ..programme.objects[0], id: "dear", premium: rest })
-  expect programme.loans().size == 2
+  expect loans_of(programme).size == 2
   programme.objects[0].premium = 2.01
-  expect programme.loans() fails Problem.premiums_too_large
+  expect loans_of(programme) fails Problem.premiums_too_large
 }
 
 test "of several mistakes, the first is reported" {
@@ -94,9 +94,9 @@ test "of several mistakes, the first is reported" {
   vase = programme.objects[0]
   programme.objects.push(Object { ..vase, id: "urn", outbound: "x", premium: none })
   programme.objects.push(Object { ..vase, id: "jug", exhibition: "x" })
-  expect programme.loans() fails Problem.bad_object("urn", :unknown_outbound)
+  expect loans_of(programme) fails Problem.bad_object("urn", :unknown_outbound)
   programme.objects += [programme.objects[2], vase]
-  expect programme.loans() fails Problem.repeated_id("jug")
+  expect loans_of(programme) fails Problem.repeated_id("jug")
 }
 
 test "ids are compared exactly, and only within a list" {
@@ -105,7 +105,7 @@ test "ids are compared exactly, and only within a list" {
     programme.objects.push(Object { ..programme.objects[0], id })
   }
 
-  expect programme.loans().size == 5
+  expect loans_of(programme).size == 5
 }
 
 test "a value that's out of range is refused as it's read" {
