@@ -1,8 +1,6 @@
 // Uses the library directly, to compare the example season's bills under two ceilings.
+import indemnity { Money, Programme, plan }
 import json
-import /src/indemnity { plan }
-import /src/programme { Programme }
-import /src/units { Money }
 
 const season: Str = embed "season.json"
 

@@ -1,4 +1,7 @@
 // The library's entry point: shares a ceiling of government cover among a museum's loans.
+
+pub module
+
 import ./allocation {
   allocate, blames_ceiling_fairly, guaranteed_aboard, guaranteed_on, is_served_in_turn,
   loses_no_loan_to_savings, wastes_no_cover,

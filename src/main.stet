@@ -2,11 +2,10 @@
 //
 // Reads a programme as JSON, from the file or standard input, and prints its plan.
 import cli
+import indemnity { Programme }
 import io
 import json
 import system
-import ./indemnity
-import ./programme { Programme }
 import ./report { report }
 
 // Shares a ceiling of government cover among the objects that a museum borrows.

@@ -1,10 +1,7 @@
 // Writes a plan out for people to read.
+import indemnity { Award, Bill, Cover, Day, Days, Money, Plan, Refusal }
 import time { Date }
 import unicode
-import ./bills { Bill }
-import ./indemnity { Plan }
-import ./loans { Award, Cover, Refusal }
-import ./units { Day, Days, Money }
 
 pub fn report(plan: Plan) -> Text {
   [
