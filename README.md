@@ -14,8 +14,8 @@ object that it turned away and whose stay includes that day.
 
 ## The command
 
-    stet build
-    tmp/main examples/season.json
+    stet build src/indemnity/main.stet -o tmp/indemnity
+    tmp/indemnity examples/season.json
 
 It reads standard input if no file is named. That example prints:
 
@@ -60,10 +60,14 @@ places. Dates are YYYY-MM-DD, and ranges include both ends. An unknown field is 
 
 ## The library
 
-Call `plan` in [src/indemnity.stet](src/indemnity.stet) with a `Programme`, built in code or read
-from JSON. It returns the `awards`, `bills` and `binding` days, or fails with a `Problem`, and does
-no input or output. [examples/bills.stet](examples/bills.stet) is a whole program that uses it. A
-plan's days are numbers, which `time.Date.from_day_number` turns into dates.
+In your own Stet project, run `stet add DIR museum/indemnity`, where DIR is this folder, and write
+`import museum/indemnity`. [indemnity.stet](indemnity.stet) names all that you can use.
+
+Call `plan` with a `Programme`, built in code or read from JSON. It returns the `awards`, `bills`
+and `binding` days, or fails with a `Problem`, and does no input or output. A plan's days are
+numbers, which `time.Date.from_day_number` turns into dates.
+[examples/bills.stet](examples/bills.stet) is a whole program that uses it. Read JSON as it does,
+with `json.decode_strict`: `json.decode` would skip a misspelled `limit`.
 
 ## What's proved, and what's tested
 

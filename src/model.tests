@@ -1,7 +1,7 @@
 // A slow and plain version of `plan` for a sound programme, which works a day at a time. It's
 // written from NOTES.md, and has to share no functions with the code that it checks.
 import ./bills { Bill }
-import ./indemnity { Plan }
+import ../indemnity { Plan }
 import ./loans { Award, Cover, Loan, Refusal }
 import ./programme { Object, Programme, Shipment }
 import ./units { Days, Money }

@@ -2,17 +2,40 @@
 
 pub module
 
-import ./allocation {
+import ./src/allocation {
   allocate, blames_ceiling_fairly, guaranteed_aboard, guaranteed_on, is_served_in_turn,
   loses_no_loan_to_savings, wastes_no_cover,
 }
-import ./bills { Bill, bills_for }
-import ./binding { are_ordered_and_apart, binding_days, binds_on }
-import ./loans { Award, Loan, keeps_listed_order, ties_with }
-import ./programme { Programme, limits_of, loans_of }
-import ./refusals { explains_refusals, shortfalls_remain }
-import ./soundness { has_problem, is_first_mistake, is_sound, premium_total }
-import ./units { Day, Days }
+import ./src/bills { bills_for }
+import ./src/binding { are_ordered_and_apart, binding_days, binds_on }
+import ./src/loans { keeps_listed_order, ties_with }
+import ./src/programme { limits_of, loans_of }
+import ./src/refusals { explains_refusals, shortfalls_remain }
+import ./src/soundness { has_problem, is_first_mistake, is_sound, premium_total }
+import ./src/units
+
+// What a caller passes in.
+pub type Programme = programme.Programme
+pub type Exhibition = programme.Exhibition
+pub type Shipment = programme.Shipment
+pub type Object = programme.Object
+pub type Display = programme.Display
+pub type Terms = loans.Terms
+pub type Amount = units.Amount
+pub type Money = units.Money
+
+// Why a programme is refused.
+pub type Problem = programme.Problem
+pub type Mistake = programme.Mistake
+
+// The parts of a plan.
+pub type Award = loans.Award
+pub type Loan = loans.Loan
+pub type Cover = loans.Cover
+pub type Refusal = loans.Refusal
+pub type Bill = bills.Bill
+pub type Day = units.Day
+pub type Days = units.Days
 
 pub data Plan {
   awards: List<Award>,  // One for each object, in the order that they were served.
@@ -32,7 +55,7 @@ spec fn ties_go_to_first_listed(programme: Programme, awards: [Award]) -> Bool {
 }
 
 // Decides every object's cover. Fails with a Problem if the programme doesn't make sense.
-pub fn plan(programme: Programme) -> Plan {
+pub fn plan(programme: Programme) -> Plan fails Problem {
   // A sound programme gets a plan, and any other is refused for a mistake that it really has.
   claim never panics
   claim terminates

@@ -1,5 +1,5 @@
-import ./model { slow_plan }
-import ./worlds { World }
+import ./src/model { slow_plan }
+import ./src/worlds { World }
 
 test "a plan agrees with the model" (world: World) {
   programme = world.programme()

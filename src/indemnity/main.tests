@@ -1,14 +1,12 @@
 // These tests run the real main on a simulated machine.
+import indemnity { Cover, Day, Days, Money, Plan }
 import time { Date }
 import server/scenarios { CommandResult, run_command }
-import ./indemnity { Plan }
-import ./loans { Cover }
-import ./model { slow_plan }
-import ./units { Day, Days, Money }
-import ./worlds { World }
+import ../model { slow_plan }
+import ../worlds { World }
 
-const season: Str = embed "../examples/season.json"
-const season_report: Str = embed "../examples/season.txt"
+const season: Str = embed "../../examples/season.json"
+const season_report: Str = embed "../../examples/season.txt"
 
 fn with_tool(scene: fn()) {
   scenarios.run(main, autostart: false, files: [("season.json", season)], scene)
