@@ -153,6 +153,13 @@ test "an id can't forge a line of the report" with scenarios {
   })
 }
 
+test "one very long id doesn't pad the rest of the report" with scenarios {
+  with_tool(() => {
+    outcome = run_command("", input: season.replace("wave", "w".repeat(10_000)))
+    expect outcome.stdout.size < season_report.size + 10_000
+  })
+}
+
 test "a reader that goes away ends the tool with 141" with scenarios {
   with_tool(() => {
     process = scenarios.start_command("season.json")
