@@ -1,5 +1,5 @@
 // These tests run the real main on a simulated machine.
-import indemnity { Cover, Day, Days, Money, Plan }
+import indemnity { Cover, Day, Days, Money, Plan, Programme }
 import time { Date }
 import server/scenarios { CommandResult, run_command }
 import ../model { slow_plan }
@@ -83,6 +83,36 @@ test "the report and the exit code agree with the model" (world: World) with sce
         1 => (1, "indemnity: 1 object is unplaceable\n")
         count => (1, "indemnity: {count} objects are unplaceable\n")
       }
+  })
+}
+
+type IdLength = Int where 0 <= it <= 2_000
+
+// Makes one of a programme's ids longer, wherever it's used.
+data Stretch { which: u8, by: IdLength, is_wide: Bool }
+
+fn stretched(programme: Programme, stretch: Stretch) -> Programme {
+  ids = programme.objects.map(object => object.id)
+    + programme.exhibitions.map(exhibition => exhibition.id)
+    + programme.shipments.map(shipment => shipment.id)
+  id = ids[Int(stretch.which) % ids.size]
+  letter = if stretch.is_wide { "北" } else { "x" }
+  longer = id + letter.repeat(stretch.by)
+  json.decode_strict<Programme>(json.encode(programme).replace(json.quote(id), json.quote(longer)))
+}
+
+// So the report grows only as fast as the programme does.
+test "however long the ids are, each line is whole and has little padding" (
+  world: World,
+  stretches: [Stretch; 3],
+) with scenarios {
+  var programme = world.programme()
+  for stretch in stretches { programme = stretched(programme, stretch) }
+  expected = expected_lines(slow_plan(programme))
+  with_tool(() => {
+    lines = run_command("", input: json.encode(programme)).stdout.lines()
+    expect lines.map(line => line.words().list().join(" ")) == expected
+    for at, line in lines { expect line.size - expected[at].size < 500 }
   })
 }
 
