@@ -44,6 +44,8 @@
   the shortfall needn't let the object in: one that outranks it may take the room, or another limit
   may stop it. So plan again to be sure.
 - A ceiling of 0 binds only on days when it turns something away.
+- A row of the report with more than 200 bytes in one column is printed whole, but isn't lined up
+  with the others.
 - A missing premium is shown as 0.00. A premium that's given for an object whose lender insists
   counts as saved if the object is guaranteed.
 - An amount, and the total of all premiums, can be at most 92,233,720,368,547,758.07.

@@ -177,8 +177,9 @@ test "a missing file or a wrong option exits with 2" with scenarios {
 }
 
 test "an id can't forge a line of the report" with scenarios {
+  forged = `a\nb` + "w".repeat(each(0, 1_000))
   with_tool(() => {
-    outcome = run_command("", input: season.replace("wave", `a\nb`).replace("from-hague", `c\nd`))
+    outcome = run_command("", input: season.replace("wave", forged).replace("from-hague", `c\nd`))
     expect outcome.stdout.lines().size == season_report.lines().size
   })
 }

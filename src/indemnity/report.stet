@@ -3,6 +3,9 @@ import indemnity { Award, Bill, Cover, Day, Days, Money, Plan, Refusal }
 import time { Date }
 import unicode
 
+// In bytes. It's ample for a title or an inventory number.
+const longest_aligned_cell = 200
+
 pub fn report(plan: Plan) -> Text {
   [
     "Cover, in the order that it was decided\n{awards_table(plan.awards)}",
@@ -25,7 +28,7 @@ fn awards_table(awards: [Award]) -> Text {
     ])
   }
 
-  unicode.format_table(rows, [:left, :left, :left, :right, :right])
+  lay_out(rows, [:left, :left, :left, :right, :right])
 }
 
 fn bills_table(bills: [Bill]) -> Text {
@@ -34,8 +37,28 @@ fn bills_table(bills: [Bill]) -> Text {
     rows.push([bill.exhibition, money_text(bill.due), money_text(bill.saved)])
   }
 
-  unicode.format_table(rows, [:left, :right, :right])
+  lay_out(rows, [:left, :right, :right])
 }
+
+// Lines the rows up in columns. One with a very long cell is set out by itself, or every other row
+// would be padded to match it.
+fn lay_out(rows: [List<Text>], alignments: [unicode.Align]) -> Text {
+  aligned = unicode.format_table(rows.filter(row => fits_columns(row)), alignments)
+  lines = aligned.lines()
+  var text = "", next = 0
+  for row in rows {
+    if fits_columns(row) {
+      text.add("{lines[next]}\n")
+      next += 1
+    } else {
+      text.add(unicode.format_table([row], alignments))
+    }
+  }
+
+  text
+}
+
+fn fits_columns(row: [Text]) -> Bool { row.all(cell => cell.size <= longest_aligned_cell) }
 
 fn binding_list(runs: [Days]) -> Text {
   if runs.is_empty() { return "The ceiling never binds\n" }
