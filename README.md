@@ -37,7 +37,7 @@ It reads standard input if no file is named. That example prints:
     2027-06-10 to 2027-06-18
 
 The exit code is 0 if every object has cover, 1 if any is unplaceable (as here), 2 for bad input and
-3 if the report can't be written.
+3 if the report can't be written. If a pipe's reader goes away first, it's 141.
 
 ## The programme
 
@@ -96,9 +96,11 @@ Proved, for every plan that it returns:
 - The binding days are exactly those described above. They come in order, with neighbours joined,
   and include every day that a refusal names.
 
-Proved of the command: it plans the programme that it reads. Its exit code is then 0 or 1 by whether
-that plan has an unplaceable object, or 3 if writing fails. A programme that can't be read or is
-refused gives 2, and no report.
+Proved of the command: it hands its reader the file that's named, and plans the programme that's
+read. It then always tries to write, and makes a report of no other plan. If it runs to its end,
+its exit code is 0 or 1 by whether that plan has an unplaceable object, or 3 if writing fails. A
+programme that can't be read or is refused gives 2, and no report. The reader, and what's written,
+are only tested.
 
 The proofs begin at a `Programme` and end at a `Plan`, and rely on Stet's standard library, such as
 its sorting and its dates. They don't say that the total bill is the lowest possible.

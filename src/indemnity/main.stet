@@ -27,10 +27,17 @@ fn report_error(exit_code: u8, message: Str) -> u8 {
 }
 
 fn main() -> u8 {
-  // Given valid options, it plans the programme that it reads.
+  // Given valid options, it reads the file that they name, and plans that programme.
   claim cli.read<Options> called
-  claim after cli.read<Options>(_, _, _, _, _) returned _ { read_programme called }
+  claim after cli.read<Options>(_, _, _, _, _) returned options {
+    read_programme(options.file) called
+  }
+
   claim after read_programme(_) returned programme { indemnity.plan(programme) called }
+
+  // Given a plan, it always tries to write, and it makes a report of no other plan.
+  claim after indemnity.plan(_) returned _ { io.with_stdout called }
+  claim before report(reported) { indemnity.plan(_) returned reported }
 
   // Once there's a plan, the exit code says whether its report was written and all have cover.
   claim every indemnity.plan(_) returned planned {
