@@ -114,5 +114,9 @@ Only tested:
 - Which id is named when several are repeated, by examples.
 - The printed report. It's compared with a slow model that works a day at a time, and so is the
   `Plan` itself. The generated programmes have pennies and vast amounts, exhibitions with different
-  dates, objects with no premium or no display, and dates at both ends of the calendar.
+  dates, objects with no premium or no display, and dates at both ends of the calendar. Ids
+  that are thousands of letters long are printed whole, and don't pad the other rows.
 - Size. A script runs 100,000 objects over 20 years through the command, which takes under a second.
+  The time grows as the number of objects times the number of different travel dates within a stay,
+  so it's about 2 seconds if those objects all stay for years, each with its own dates.
+- That another project can add the library and call it, by a script.

@@ -1,5 +1,5 @@
-// An amount of money for each day. Only the days on which the amount changes are stored, so a loan
-// that lasts for centuries costs no more than one that lasts for a week.
+// An amount of money for each day. Only the days on which the amount changes are stored, so what a
+// loan costs depends on how many of those there are, and not on how long it lasts.
 import ./units { Day, Days, Money }
 
 // The amount holds from this day until the next step.
